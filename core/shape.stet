@@ -1,0 +1,111 @@
+// The shape of a tree, without its items. Its leaves are numbered from left to right, so a node is
+// a range of those positions. It's flat, so no depth of tree can overflow the stack.
+
+pub data Node { start: Size, end: Size, child_count: Size }
+
+pub fn Node.covers(self, position: Int) -> Bool { @start <= position < @end }
+
+// Whether the node has both of a pair, and not the odd one.
+pub spec fn Node.separates(self, first: Int, second: Int, odd: Int) -> Bool {
+  @start <= first < @end and @start <= second < @end and not @start <= odd < @end
+}
+
+spec fn Node.contains(self, other: Node) -> Bool { @start <= other.start and other.end <= @end }
+
+spec fn Node.surrounds(self, other: Node) -> Bool { @contains(other) and not other.contains(self) }
+
+// A shape is built from the bottom up, and is a row of trees until the last `join`.
+pub type Shape {
+  // Each node comes straight after its descendants.
+  pub readonly nodes: List<Node> = [],
+  // The node of the leaf at each position.
+  pub readonly leaves: List<Size> = [],
+  parents: List<Size?> = [],
+  roots: List<Root> = [],
+}
+  // It's a hierarchy: two nodes are either apart, or one is inside the other.
+  claim every a in @nodes {
+    every b in @nodes { not a.start < b.start < a.end < b.end }
+  }
+  claim every node in @nodes { node.start < node.end <= @leaves.size }
+  claim every at, leaf in @leaves {
+    leaf < @nodes.size and @nodes[leaf].start == at and @nodes[leaf].end == at + 1
+  }
+  // A node's parent is the smallest node around it.
+  claim @parents.size == @nodes.size and every at, link in @parents {
+    if link is some(parent) {
+      parent < @nodes.size and @nodes[parent].contains(@nodes[at]) and every node in @nodes {
+        if node.surrounds(@nodes[at]) { node.contains(@nodes[parent]) }
+      }
+    }
+  }
+  // The roots are side by side, with nothing around them.
+  claim every root in @roots {
+    root.node < @nodes.size and @nodes[root.node].start == root.start and every node in @nodes {
+      not node.start < root.start < node.end and not node.surrounds(@nodes[root.node])
+    }
+  }
+  claim every j in 0..@roots.size {
+    every i in 0..j { @roots[i].start < @roots[j].start }
+  }
+
+// A node that has no parent yet.
+type Root { node: Size, start: Size }
+
+pub fn Shape.new() -> Shape { Shape {} }
+
+// Adds a tree of one leaf at the right.
+pub fn Shape.add_leaf(edit self) {
+  claim @leaves.size == old @leaves.size + 1
+
+  start = @leaves.size
+  @roots.push(Root { node: @nodes.size, start })
+  @leaves.push(@nodes.size)
+  @nodes.push(Node { start, end: start + 1, child_count: 0 })
+  @parents.push(none)
+}
+
+// Makes the last `count` trees the children of a new node. A group of one is just its member.
+pub fn Shape.join(edit self, count: Size) {
+  claim @leaves.size == old @leaves.size
+
+  if count < 2 { return }
+  first = @roots.size - count
+  start = @roots[first].start
+  for child in @roots[first..] { @parents[child.node] = @nodes.size }
+  @roots.truncate(first)
+  @roots.push(Root { node: @nodes.size, start })
+  @nodes.push(Node { start, end: @leaves.size, child_count: count })
+  @parents.push(none)
+}
+
+// Returns a node's children, from left to right.
+pub fn Shape.children(self, node: Size) -> List<Size> {
+  var children = List<Size>(), next = node
+  for _ in 0..@nodes[node].child_count {
+    children.push(next - 1)
+    next = @leaves[@nodes[next - 1].start]
+  }
+
+  children.reversed()
+}
+
+// Returns the lowest node that covers both positions.
+pub fn Shape.common_ancestor(self, first: Size, second: Size) -> Size {
+  claim result < @nodes.size and @nodes[result].covers(first) and @nodes[result].covers(second)
+  claim every other in @nodes {
+    if other.covers(first) and other.covers(second) { other.contains(@nodes[result]) }
+  }
+
+  var node = @leaves[first]
+  while not @nodes[node].covers(second) {
+    invariant node < @nodes.size and @nodes[node].covers(first)
+    invariant every other in @nodes {
+      if other.covers(first) and other.covers(second) { other.contains(@nodes[node]) }
+    }
+
+    node = @parents[node] else panic("a finished shape has one root")
+  }
+
+  node
+}

@@ -1,0 +1,32 @@
+// Says that `first` and `second` are closer to each other than either is to `odd`. The pair is kept
+// in order, so that statements which mean the same are equal.
+pub type Statement { pub readonly first: Text, pub readonly second: Text, pub readonly odd: Text }
+
+Statement is Equal
+
+Statement is Shown {
+  fn text(self) -> Text {
+    "{@first} and {@second} are closer to each other than to {@odd}"
+  }
+}
+
+// A statement or a tree names the same item twice.
+pub data RepeatedItem { item: Text }
+
+RepeatedItem is Shown {
+  fn text(self) -> Text { "\"{@item}\" is named twice" }
+}
+
+pub fn Statement.new(first: Str, second: Str, odd: Str) -> Statement fails RepeatedItem {
+  claim fails == (first == second or first == odd or second == odd)
+  claim if succeeds { result.odd == odd }
+  claim if succeeds {
+    (result.first == first and result.second == second)
+      or (result.first == second and result.second == first)
+  }
+
+  if first == second or first == odd { fail RepeatedItem { item: first } }
+  if second == odd { fail RepeatedItem { item: second } }
+  if second < first { return Statement { first: second, second: first, odd } }
+  Statement { first, second, odd }
+}

@@ -1,0 +1,89 @@
+// A hierarchy of named items, which is both what users pass in and what they get back.
+
+import ./shape { Shape }
+import ./statement { RepeatedItem, Statement }
+
+pub type Tree {
+  // The items from left to right.
+  pub readonly items: List<Text>,
+  internal readonly positions: Map<Text, Size>,
+  internal readonly shape: Shape,
+}
+  // An item has one position, so none is in the tree twice.
+  claim every at, item in @items { @positions.get(item) == at }
+  claim every item, at in @positions { at < @items.size and @items[at] == item }
+
+// What it means to satisfy a statement: the tree has all three items, and some group has the pair
+// without the odd one.
+pub spec fn Tree.shows(self, statement: Statement) -> Bool {
+  @positions.get(statement.first) is some(first)
+    and @positions.get(statement.second) is some(second)
+    and @positions.get(statement.odd) is some(odd)
+    and any node in @shape.nodes { node.separates(first, second, odd) }
+}
+
+// Puts the items on the shape's leaves, from left to right.
+internal fn Tree.of_shape(take shape: Shape, take items: List<Text>) -> Tree fails RepeatedItem {
+  require items.size == shape.leaves.size
+
+  var positions = Map<Text, Size>()
+  for at, item in items {
+    if positions.has(item) { fail RepeatedItem { item } }
+    positions[item] = at
+  }
+
+  Tree { items, positions, shape }
+}
+
+// Returns the tree of one item.
+pub fn Tree.leaf(item: Str) -> Tree {
+  var shape = Shape.new(), positions = Map<Text, Size>()
+  shape.add_leaf()
+  positions[item] = 0
+  Tree { items: [item], positions, shape }
+}
+
+// Returns the tree whose top group has these members. An empty tree adds nothing.
+pub fn Tree.group(members: [Tree]) -> Tree fails RepeatedItem {
+  var shape = Shape.new(), items = List<Text>()
+  for member in members {
+    items.extend(member.items)
+    for node in member.shape.nodes {
+      if node.child_count == 0 { shape.add_leaf() } else { shape.join(node.child_count) }
+    }
+  }
+
+  shape.join(members.count(member => not member.items.is_empty()))
+  Tree.of_shape(shape, items)
+}
+
+pub fn Tree.has(self, item: Str) -> Bool { @positions.has(item) }
+
+// Whether the tree has all three items, and a group that has the pair without the odd one.
+pub fn Tree.satisfies(self, statement: Statement) -> Bool {
+  claim result == @shows(statement)
+
+  first = @positions.get(statement.first) else return false
+  second = @positions.get(statement.second) else return false
+  odd = @positions.get(statement.odd) else return false
+  not @shape.nodes[@shape.common_ancestor(first, second)].covers(odd)
+}
+
+// A group or a single item of a tree, which it borrows.
+pub type Branch { tree: read Tree, node: Size }
+
+// Returns the branch that has every item, or none if the tree is empty.
+pub fn Tree.root(self) -> Branch? {
+  Branch { tree: self, node: try Size.of(@shape.nodes.size - 1) }
+}
+
+// Returns all the items under this branch.
+pub fn Branch.items(self) -> [Text] {
+  node = @tree.shape.nodes[@node]
+  @tree.items[node.start..node.end]
+}
+
+// A single item has no children, and a group has at least two.
+pub fn Branch.children(self) -> List<Branch> {
+  @tree.shape.children(@node).map(node => Branch { tree: @tree, node })
+}
