@@ -1,5 +1,8 @@
 // A hierarchy of named items, which is both what users pass in and what they get back.
 
+part notation
+
+import scan
 import ./shape { Shape }
 import ./statement { RepeatedItem, Statement }
 

@@ -1,3 +1,5 @@
+import scan
+
 fn pile(items: [Str]) -> Tree { Tree.group(items.map(item => Tree.leaf(item))) }
 
 fn animals() -> Tree { Tree.group([pile(["cat", "dog", "fox"]), Tree.leaf("eel")]) }
@@ -27,3 +29,36 @@ test "empty groups and groups of one add nothing" {
 }
 
 expect Tree.group([animals(), Tree.leaf("dog")]) fails RepeatedItem { item: "dog" }
+
+test "a tree is read from text" {
+  expect Tree.parse(" ((cat,dog ,\n fox), (eel));\n") == animals()
+  expect Tree.parse("(sea bass, 'it''s (odd)', é)").items == ["sea bass", "it's (odd)", "é"]
+  expect Tree.parse("cat") == Tree.leaf("cat")
+  expect Tree.parse(" ") == pile([]) and Tree.parse(";") == pile([])
+}
+
+expect "{animals()}" == "((cat, dog, fox), eel)"
+expect Tree.parse("(a, ('a', b))") fails RepeatedItem { item: "a" }
+expect Tree.parse("(a,\n b:1)") fails scan.ParseError { line: 2, column: 3, .. }
+
+test "malformed text is refused" {
+  text = each("(", "()", "(a", "(a,)", "(,a)", "a)", "a, b", "(a, b)c", "'a", "(a\nb)", "a;b")
+  expect Tree.parse(text) fails scan.ParseError { .. }
+}
+
+test "any names read back as they were written" (left: Set<Text>, right: Set<Text>) {
+  halves = [left, right.difference(left)].map(half => Tree.group(half.map(item => Tree.leaf(item))))
+  tree = Tree.group(halves)
+  expect Tree.parse("{tree}") == tree
+}
+
+test "any text is refused, or reads as a tree that reads back" (picks: List<u8>) {
+  tokens = ["(", "(", ")", ",", "'", " ", "a", "b", "c", ";"]
+  tree = Tree.parse(picks.map(pick => tokens[pick % 10]).join("")) catch _ { return }
+  expect Tree.parse("{tree}") == tree
+}
+
+test "a very deep tree is read and written" {
+  text = "(".repeat(100_000) + "a" + List.filled_by(100_000, n => ", {n})").join("")
+  expect "{Tree.parse(text)}" == text
+}
