@@ -30,3 +30,8 @@ pub fn Statement.new(first: Str, second: Str, odd: Str) -> Statement fails Repea
   if second < first { return Statement { first: second, second: first, odd } }
   Statement { first, second, odd }
 }
+
+// For three items that come from one tree or statement.
+internal fn Statement.of_distinct(first: Str, second: Str, odd: Str) -> Statement {
+  Statement(first, second, odd) catch _ { panic("no tree or statement repeats an item") }
+}

@@ -1,9 +1,9 @@
 // A hierarchy of named items, which is both what users pass in and what they get back.
 
-part notation
+part comparison, notation
 
 import scan
-import ./shape { Shape }
+import ./shape { Node, Shape }
 import ./statement { RepeatedItem, Statement }
 
 pub type Tree {

@@ -62,3 +62,23 @@ test "a very deep tree is read and written" {
   text = "(".repeat(100_000) + "a" + List.filled_by(100_000, n => ", {n})").join("")
   expect "{Tree.parse(text)}" == text
 }
+
+test "a tree breaks into three-item statements" {
+  expect Tree.parse("(((a, b), c), d)").statements() == [
+    Statement("a", "b", "c"),
+    Statement("a", "b", "d"),
+    Statement("a", "c", "d"),
+    Statement("b", "c", "d"),
+  ]
+  expect pile(["a", "b", "c"]).statements().is_empty()
+}
+
+test "a tree honors one that has fewer items or fewer groups" {
+  partial = each("", "(e, a)", "((c, a), e)", "((a, b, c), d, e)", "((e, d), (c, (b, a)))")
+  expect Tree.parse("(((a, b), c), (d, e))").honors(Tree.parse(partial))
+}
+
+test "a tree doesn't honor one with another item or another group" {
+  partial = each("(a, z)", "((a, c), b)", "((a, c), d, b)", "((a, b, c, d), e)")
+  expect not Tree.parse("(((a, b), c), (d, e))").honors(Tree.parse(partial))
+}
