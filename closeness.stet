@@ -3,10 +3,14 @@
 
 pub module
 
+import ./core/opinion
 import ./core/statement
 import ./core/tree
 
 pub type Branch = tree.Branch
+pub type Citation = opinion.Citation
+pub type Content = opinion.Content
+pub type Opinion = opinion.Opinion
 pub type RepeatedItem = statement.RepeatedItem
 pub type Statement = statement.Statement
 pub type Tree = tree.Tree

@@ -1,0 +1,111 @@
+// What people have said about the items, and what it takes for a tree to honor it.
+
+import ./statement { RepeatedItem, Statement }
+import ./tree { Tree }
+
+pub type Content = tree(Tree) | answer(Statement)
+
+// The author is only used in reports. A higher trust wins when conflicts are dropped.
+pub data Opinion { content: Content, author: Text = "", trust: Int = 0 }
+
+// Someone organized some of the items into this tree.
+pub fn Opinion.tree(take tree: Tree, author: Str = "", trust: Int = 0) -> Opinion {
+  Opinion { content: :tree(tree), author, trust }
+}
+
+// Someone said that, of these three items, the last is the odd one out.
+pub fn Opinion.answer(
+  first: Str,
+  second: Str,
+  odd: Str,
+  author: Str = "",
+  trust: Int = 0,
+) -> Opinion fails RepeatedItem {
+  Opinion { content: :answer(Statement(first, second, odd)), author, trust }
+}
+
+pub fn Opinion.items(self) -> List<Text> {
+  match @content {
+    :tree(tree) => tree.items
+    :answer(answer) => [answer.first, answer.second, answer.odd]
+  }
+}
+
+pub spec fn Opinion.mentions(self, item: Text) -> Bool {
+  match @content {
+    :tree(tree) => tree.items.has(item)
+    :answer(answer) => item == answer.first or item == answer.second or item == answer.odd
+  }
+}
+
+// An answer makes one statement, and a partial tree makes all those that it satisfies.
+pub spec fn Opinion.makes(self, statement: Statement) -> Bool {
+  match @content {
+    :tree(tree) => tree.shows(statement)
+    :answer(answer) => answer == statement
+  }
+}
+
+pub spec fn Opinion.holds_in(self, tree: Tree) -> Bool {
+  every statement: Statement {
+    if @makes(statement) { tree.shows(statement) }
+  }
+}
+
+internal fn Opinion.is_honored_by(self, tree: Tree) -> Bool {
+  claim if result { @holds_in(tree) }
+
+  match @content {
+    :tree(partial) => tree.honors(partial)
+    :answer(answer) => tree.satisfies(answer)
+  }
+}
+
+// The tree has each item that's mentioned exactly once, and no others.
+pub spec fn has_each_item_once(tree: Tree, opinions: [Opinion]) -> Bool {
+  every item: Text {
+    tree.items.count_of(item)
+      == if any opinion in opinions { opinion.mentions(item) } { 1 } else { 0 }
+  }
+}
+
+internal fn has_right_items(tree: Tree, opinions: [Opinion]) -> Bool {
+  claim if result { has_each_item_once(tree, opinions) }
+
+  var mentioned = Set<Text>()
+  for at, opinion in opinions {
+    invariant every item: Text {
+      mentioned.has(item) == any earlier in opinions[..at] { earlier.mentions(item) }
+    }
+
+    mentioned.extend(opinion.items())
+  }
+
+  prove every item: Text { tree.items.count_of(item) <= 1 }
+  mentioned.all(item => tree.has(item)) and tree.items.all(item => mentioned.has(item))
+}
+
+// A statement, with the index and the author of the opinion that made it.
+pub data Citation { statement: Statement, opinion: Size, author: Text }
+
+Citation is Shown {
+  fn text(self) -> Text {
+    if @author.is_empty() { "opinion {@opinion}: {@statement}" } else { "{@author}: {@statement}" }
+  }
+}
+
+pub spec fn Citation.is_from(self, opinions: [Opinion]) -> Bool {
+  opinions.get(@opinion) is some(opinion)
+    and opinion.author == @author
+    and opinion.makes(@statement)
+}
+
+internal fn Citation.is_accurate(self, opinions: [Opinion]) -> Bool {
+  claim result == @is_from(opinions)
+
+  opinion = opinions.get(@opinion) else return false
+  opinion.author == @author and match opinion.content {
+    :tree(tree) => tree.satisfies(@statement)
+    :answer(answer) => answer == @statement
+  }
+}
