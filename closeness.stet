@@ -5,6 +5,7 @@ pub module
 
 import ./core/opinion
 import ./core/statement
+import ./core/tangle
 import ./core/tree
 
 pub type Branch = tree.Branch
@@ -13,4 +14,5 @@ pub type Content = opinion.Content
 pub type Opinion = opinion.Opinion
 pub type RepeatedItem = statement.RepeatedItem
 pub type Statement = statement.Statement
+pub type Tangle = tangle.Tangle
 pub type Tree = tree.Tree
