@@ -3,16 +3,53 @@
 
 pub module
 
-import ./core/opinion
-import ./core/statement
-import ./core/tangle
-import ./core/tree
+import ./core/checked { checked_tangle, checked_tree }
+import ./core/constraint { Problem }
+import ./core/divide { Group, divide }
+import ./core/opinion as opinion_module { has_each_item_once }
+import ./core/statement as statement_module
+import ./core/tangle as tangle_module
+import ./core/tree as tree_module
 
-pub type Branch = tree.Branch
-pub type Citation = opinion.Citation
-pub type Content = opinion.Content
-pub type Opinion = opinion.Opinion
-pub type RepeatedItem = statement.RepeatedItem
-pub type Statement = statement.Statement
-pub type Tangle = tangle.Tangle
-pub type Tree = tree.Tree
+pub type Branch = tree_module.Branch
+pub type Citation = opinion_module.Citation
+pub type Content = opinion_module.Content
+pub type Opinion = opinion_module.Opinion
+pub type RepeatedItem = statement_module.RepeatedItem
+pub type Statement = statement_module.Statement
+pub type Tangle = tangle_module.Tangle
+pub type Tree = tree_module.Tree
+
+// Returns a tree that honors every opinion, or fails with the statements that make that impossible.
+// Trust plays no part. The search isn't proved, so either outcome is checked on every call.
+pub fn build(opinions: [Opinion]) -> Tree fails Tangle {
+  claim if succeeds { has_each_item_once(result, opinions) }
+  claim if succeeds {
+    every opinion in opinions { opinion.holds_in(result) }
+  }
+
+  // It only fails when no tree would do.
+  claim if fails {
+    every tree: Tree {
+      any opinion in opinions { not opinion.holds_in(tree) }
+    }
+  }
+
+  // Nobody is blamed for what they didn't say, and what's cited is enough.
+  claim if fails Tangle(tangle) {
+    tangle.rules_out_every_tree()
+      and every citation in tangle.citations { citation.is_from(opinions) }
+  }
+
+  problem = Problem.of(opinions)
+  division = divide(Group.of(problem.names.size, problem.constraints)) catch stuck {
+    fail checked_tangle(stuck.knot(), problem.names, opinions)
+  }
+
+  tree = checked_tree(division, problem.names, opinions)
+  if not opinions.all(opinion => opinion.is_honored_by(tree)) {
+    panic("the search broke a statement")
+  }
+
+  tree
+}

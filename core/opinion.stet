@@ -52,7 +52,8 @@ pub spec fn Opinion.holds_in(self, tree: Tree) -> Bool {
   }
 }
 
-internal fn Opinion.is_honored_by(self, tree: Tree) -> Bool {
+// Whether the tree has all of this opinion's items, and satisfies all of its statements.
+pub fn Opinion.is_honored_by(self, tree: Tree) -> Bool {
   claim if result { @holds_in(tree) }
 
   match @content {

@@ -1,0 +1,60 @@
+fn partial(text: Str, trust: Int = 0) -> Opinion { Opinion.tree(Tree.parse(text), trust: trust) }
+
+// Each item is a letter, and "abc" says that a and b are closer to each other than to c.
+fn answer(letters: Str, trust: Int = 0) -> Opinion {
+  Opinion.answer(letters[..1], letters[1..2], letters[2..], trust: trust)
+}
+
+fn tangle_of(opinions: [Opinion]) -> Tangle {
+  _ = build(opinions) catch tangle { return tangle }
+  panic("these opinions should conflict")
+}
+
+test "answers build a tree" {
+  expect "{build([answer("abc"), answer("cda"), answer("ade")])}" == "(((a, b), (c, d)), e)"
+}
+
+test "partial trees join where they share items" {
+  tree = build([
+    partial("((cat, dog), eel)"),
+    partial("((cat, lion), dog)"),
+    partial("((eel, cod), dog)"),
+  ])
+  expect "{tree}" == "(((cat, lion), dog), (eel, cod))"
+}
+
+test "items that nothing ties stay at the top, in the order that they were mentioned" {
+  expect "{build([partial("z"), answer("abc"), partial("(y, a, x)")])}" == "(z, (a, b), c, y, x)"
+}
+
+test "another opinion may divide a group of three" {
+  expect "{build([partial("((a, b, c), d)"), answer("bca")])}" == "((a, (b, c)), d)"
+}
+
+test "there may be too few items for any statement" {
+  expect build([]).items.is_empty()
+  text = each("", "a", "(a, b)")
+  expect "{build([partial(text), partial(text)])}" == text
+}
+
+test "a group is kept apart from every outsider, and not just the nearest" {
+  tangle = tangle_of([partial("((a, b), c, d, e)"), answer("aeb")])
+  expect tangle.citations.map(citation => citation.statement)
+    == [Statement("a", "e", "b"), Statement("a", "b", "e")]
+}
+
+test "a conflict can take more than two statements" {
+  opinions = [answer("abc"), answer("bcd"), answer("cda")]
+  expect tangle_of(opinions).items.sorted() == ["a", "b", "c", "d"]
+  expect build(opinions[1..]).items.size == 4
+}
+
+test "a tangle leaves out bystanders, and names the authors" {
+  ann = Opinion.tree(Tree.parse("((a, b, c, d, e), (f, g, h, i))"), "Ann")
+  bo = Opinion.answer("a", "f", odd: "d", author: "Bo")
+  expect "{tangle_of([ann, answer("xyz"), bo])}" == """
+    no tree can divide a, f, d:
+    - Bo: a and f are closer to each other than to d
+    - Ann: a and d are closer to each other than to f
+    """
+}

@@ -1,0 +1,95 @@
+// Opinions in the form that the search works on, where each item is a number.
+
+import ./opinion { Citation, Opinion }
+import ./statement { Statement }
+import ./tree { Tree }
+
+pub type Item = u32
+
+// A statement, and the index of the opinion that made it.
+pub data Triple { first: Item, second: Item, odd: Item, opinion: u32 }
+
+// A partial tree, as its leaves from left to right. It stands for all the tree's statements, of
+// which there are too many to list.
+pub data Outline { leaves: List<Leaf>, opinion: u32 }
+
+// `height` is where this leaf meets the one before it, and means nothing for the first. Any two
+// leaves meet at the greatest height between them.
+pub data Leaf { item: Item, height: u32 }
+
+pub type Constraint = triple(Triple) | outline(Outline)
+
+// Items are numbered in the order that they're first mentioned. Each opinion has one constraint.
+pub data Problem { names: List<Text>, constraints: List<Constraint> }
+
+pub fn Problem.of(opinions: [Opinion]) -> Problem {
+  var numbers = Map<Text, Item>(), constraints = List<Constraint>()
+  for index, opinion in opinions {
+    items = opinion.items().map(name => numbers.get_or_insert(name, Item(numbers.size)))
+    constraints.push(match opinion.content {
+      :tree(tree) => :outline(Outline.of(tree, items, u32(index)))
+      :answer(_) =>
+        :triple(Triple { first: items[0], second: items[1], odd: items[2], opinion: u32(index) })
+    })
+  }
+
+  Problem { names: numbers.keys(), constraints }
+}
+
+pub fn Triple.partner_of(self, item: Item) -> Item {
+  if item == @first { @second } else { @first }
+}
+
+pub fn Triple.citation(self, names: [Text], author: Str) -> Citation {
+  statement = Statement.of_distinct(names[@first], names[@second], names[@odd])
+  Citation { statement, opinion: @opinion, author }
+}
+
+// A node comes after its descendants, so its index serves as its height.
+fn Outline.of(tree: Tree, items: [Item], opinion: u32) -> Outline {
+  var leaves = items.map(item => Leaf { item, height: 0 })
+  for node in 0..tree.shape.nodes.size {
+    for at, child in tree.shape.children(node) {
+      if at > 0 { leaves[tree.shape.nodes[child].start].height = u32(node) }
+    }
+  }
+
+  Outline { leaves, opinion }
+}
+
+// Returns where each branch of the root starts, and then where the last one ends.
+pub fn Outline.branch_bounds(self) -> List<Size> {
+  var bounds: List<Size> = [0], top: u32 = 0
+  for at in 1..@leaves.size {
+    height = @leaves[at].height
+    if height > top {
+      top = height
+      bounds.truncate(1)
+    }
+
+    if height == top { bounds.push(at) }
+  }
+
+  bounds.push(@leaves.size)
+  bounds
+}
+
+// Visits just enough of the tree's statements to tie each branch of its root together. All the
+// others only tie items of the same branch.
+pub fn Outline.each_tie(self, visit: fn(Triple)) {
+  bounds = @branch_bounds()
+  for branch in 1..bounds.size {
+    start = bounds[branch - 1]
+    outsider = if start == 0 { bounds[1] } else { 0 }
+    for at in start + 1..bounds[branch] { visit(@triple(start, at, outsider)) }
+  }
+}
+
+fn Outline.triple(self, first: Size, second: Size, odd: Size) -> Triple {
+  Triple {
+    first: @leaves[first].item,
+    second: @leaves[second].item,
+    odd: @leaves[odd].item,
+    opinion: @opinion,
+  }
+}
