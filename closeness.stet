@@ -6,7 +6,9 @@ pub module
 import ./core/checked { checked_tangle, checked_tree }
 import ./core/constraint { Problem }
 import ./core/divide { Group, divide }
+import ./core/dropped as dropped_module { dropped_of }
 import ./core/opinion as opinion_module { has_each_item_once }
+import ./core/sieve { sift }
 import ./core/statement as statement_module
 import ./core/tangle as tangle_module
 import ./core/tree as tree_module
@@ -14,6 +16,7 @@ import ./core/tree as tree_module
 pub type Branch = tree_module.Branch
 pub type Citation = opinion_module.Citation
 pub type Content = opinion_module.Content
+pub type Dropped = dropped_module.Dropped
 pub type Opinion = opinion_module.Opinion
 pub type RepeatedItem = statement_module.RepeatedItem
 pub type Statement = statement_module.Statement
@@ -52,4 +55,34 @@ pub fn build(opinions: [Opinion]) -> Tree fails Tangle {
   }
 
   tree
+}
+
+// The tree satisfies every statement apart from the dropped ones.
+pub data Compromise { tree: Tree, dropped: Dropped }
+
+// Returns a tree of all the items, whatever the opinions are. A statement is only dropped if no
+// tree satisfies it together with the kept statements that are at least as trusted. Of two opinions
+// with equal trust, the earlier one wins.
+pub fn build_dropping_conflicts(opinions: [Opinion]) -> Compromise {
+  claim has_each_item_once(result.tree, opinions)
+
+  // An opinion that's reported to have lost nothing holds in full.
+  claim every at, opinion in opinions {
+    if result.dropped.count_by_opinion.get(at) == 0 { opinion.holds_in(result.tree) }
+  }
+
+  problem = Problem.of(opinions)
+  var ranking = List.filled_by(opinions.size, index => index)
+  ranking.sort_with((a, b) => opinions[a].trust > opinions[b].trust)
+  selection = sift(problem.names.size, ranking.map(index => problem.constraints[index]))
+
+  tree = checked_tree(selection.division, problem.names, opinions)
+  dropped = dropped_of(selection.dropped, problem.names, opinions)
+  for at, opinion in opinions {
+    if opinion.is_honored_by(tree) != (dropped.count_by_opinion[at] == 0) {
+      panic("the search misreported what it dropped")
+    }
+  }
+
+  Compromise { tree, dropped }
 }

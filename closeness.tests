@@ -58,3 +58,34 @@ test "a tangle leaves out bystanders, and names the authors" {
     - Ann: a and d are closer to each other than to f
     """
 }
+
+test "the less trusted answer is dropped, wherever it comes" {
+  weak = answer("abc", Int.min_value())
+  strong = answer("bca", Int.max_value())
+  weak_at = each(0, 1)
+  compromise = build_dropping_conflicts(if weak_at == 0 { [weak, strong] } else { [strong, weak] })
+  lost = Citation { statement: Statement("a", "b", "c"), opinion: weak_at, author: "" }
+  expect compromise.tree.satisfies(Statement("b", "c", "a"))
+  expect compromise.dropped.list() == [lost] and compromise.dropped.count() == 1
+  expect compromise.dropped.get(0) == lost and compromise.dropped.get(1) is none
+}
+
+test "with equal trust the earlier opinion wins, however many disagree" {
+  compromise = build_dropping_conflicts([answer("abc"), answer("bca"), answer("bca")])
+  expect compromise.dropped.count_by_opinion == [0, 1, 1]
+}
+
+test "a statement isn't dropped for conflicting with one that's dropped itself" {
+  opinions = [answer("bca", 4), answer("abc", 3), answer("bcd", 2), answer("cda", 1)]
+  expect tangle_of(opinions[1..]).citations.size == 3
+  expect build_dropping_conflicts(opinions).dropped.count_by_opinion == [0, 1, 0, 0]
+}
+
+test "a tree that loses one statement still outranks weaker answers with its others" {
+  opinions = [answer("bca", 3), partial("(((a, b), c), d)", 2), answer("adb", 1)]
+  compromise = build_dropping_conflicts(opinions)
+  expect "{compromise.tree}" == "(((b, c), a), d)"
+  expect compromise.dropped.count_by_opinion == [0, 1, 1]
+}
+
+expect build_dropping_conflicts([]).tree.items.is_empty()

@@ -93,3 +93,41 @@ fn Outline.triple(self, first: Size, second: Size, odd: Size) -> Triple {
     opinion: @opinion,
   }
 }
+
+// Returns the tree that's left when only some of its items are kept.
+pub fn Outline.restricted(self, keeps: fn(Item) -> Bool) -> Outline {
+  var leaves = List<Leaf>(), height: u32 = 0
+  for leaf in @leaves {
+    height = max(height, leaf.height)
+    if not keeps(leaf.item) { continue }
+    leaves.push(Leaf { item: leaf.item, height })
+    height = 0
+  }
+
+  Outline { leaves, opinion: @opinion }
+}
+
+// Visits each of the tree's statements that mentions this item.
+pub fn Outline.each_triple_with(self, item: Item, visit: fn(Triple)) {
+  subject = @leaves.find_where(leaf => leaf.item == item) else panic("the item is in the tree")
+
+  // The height at which each leaf meets the subject.
+  var meets = List.filled(@leaves.size, u32(0))
+  for at in reverse 0..subject { meets[at] = max(meets[at + 1], @leaves[at + 1].height) }
+  for at in subject + 1..@leaves.size { meets[at] = max(meets[at - 1], @leaves[at].height) }
+
+  for left in 0..@leaves.size {
+    var between: u32 = 0
+    for right in left + 1..@leaves.size {
+      between = max(between, @leaves[right].height)
+      if left == subject or right == subject { continue }
+      if meets[left] < meets[right] {
+        visit(@triple(subject, left, right))
+      } else if meets[right] < meets[left] {
+        visit(@triple(subject, right, left))
+      } else if between < meets[left] {
+        visit(@triple(left, right, subject))
+      }
+    }
+  }
+}

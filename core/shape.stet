@@ -49,8 +49,10 @@ pub type Shape {
     every i in 0..j { @roots[i].start < @roots[j].start }
   }
 
+Shape is Equal
+
 // A node that has no parent yet.
-type Root { node: Size, start: Size }
+data Root { node: Size, start: Size }
 
 pub fn Shape.new() -> Shape { Shape {} }
 

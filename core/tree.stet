@@ -16,6 +16,10 @@ pub type Tree {
   claim every at, item in @items { @positions.get(item) == at }
   claim every item, at in @positions { at < @items.size and @items[at] == item }
 
+// Equal trees have their branches in the same order. To ignore that, see if each `honors` the
+// other.
+Tree is Equal
+
 // What it means to satisfy a statement: the tree has all three items, and some group has the pair
 // without the odd one.
 pub spec fn Tree.shows(self, statement: Statement) -> Bool {
