@@ -1,0 +1,115 @@
+// Times the package on made-up opinions about one hidden tree.
+
+import closeness { Opinion, Statement, Tree, build, build_dropping_conflicts }
+import random { Rng }
+
+type Workload =
+  | agreeing    // Three trees that agree, as large as the collection.
+  | chain       // One tree that's as deep as it can be.
+  | piles       // One tree with piles of ten items, and a trusted answer that contradicts it.
+  | corrected   // One binary tree, and a trusted answer that contradicts it.
+  | unrelated   // Two trees that have nothing in common but their items.
+  | card_sorts  // Twenty people's piles, each with one item in twenty misplaced.
+  | answers     // Fifty answers for each item, of which five in all are random.
+  | noisy       // The same, but a fifth of them are random.
+
+fn group(members: [Tree]) -> Tree {
+  Tree.group(members) catch e { panic("{e}") }
+}
+
+fn binary_tree(size: Size, edit rng: Rng) -> Tree {
+  var parts = List.filled_by(size, item => Tree.leaf("{item}"))
+  while parts.size > 1 {
+    first = parts.swap_remove(rng.below(parts.size))
+    second = parts.swap_remove(rng.below(parts.size))
+    parts.push(group([first, second]))
+  }
+
+  parts[0]
+}
+
+fn piles(size: Size, misplaced_percent: Int, edit rng: Rng) -> Tree {
+  var sorted = List.filled(size.ceil_div(10), List<Tree>())
+  for item in 0..size {
+    pile = if rng.below(100) < misplaced_percent { rng.below(sorted.size) } else { item / 10 }
+    sorted[pile].push(Tree.leaf("{item}"))
+  }
+
+  group(sorted.map(pile => group(pile)))
+}
+
+fn any_statement(size: Size, edit rng: Rng) -> Statement {
+  loop {
+    return Statement("{rng.below(size)}", "{rng.below(size)}", "{rng.below(size)}") catch _ {
+      continue
+    }
+  }
+}
+
+fn true_statement(tree: Tree, edit rng: Rng) -> Statement {
+  loop {
+    statement = any_statement(tree.items.size, edit rng)
+    if tree.satisfies(statement) { return statement }
+  }
+}
+
+fn with_correction(tree: Tree, edit rng: Rng) -> List<Opinion> {
+  made = true_statement(tree, edit rng)
+  [Opinion.tree(tree), Opinion.answer(made.first, made.odd, made.second, trust: 1)]
+}
+
+fn answers(size: Size, random_every: Size, edit rng: Rng) -> List<Opinion> {
+  tree = binary_tree(size, edit rng)
+  List.filled_by(50 * size, at => {
+    is_random = at % random_every == random_every / 2
+    statement = if is_random {
+      any_statement(size, edit rng)
+    } else {
+      true_statement(tree, edit rng)
+    }
+
+    Opinion { content: :answer(statement) }
+  })
+}
+
+fn Workload.opinions(self, size: Size) -> List<Opinion> {
+  var rng = random.new(1)
+  match self {
+    :agreeing => List.filled(3, Opinion.tree(binary_tree(size, edit rng)))
+    :chain => {
+      text = "(".repeat(size - 1) + "first" + List.filled_by(size - 1, item => ",{item})").join("")
+      [Opinion.tree(Tree.parse(text))]
+    }
+    :piles => with_correction(piles(size, 0, edit rng), edit rng)
+    :corrected => with_correction(binary_tree(size, edit rng), edit rng)
+    :unrelated => List.filled_by(2, _ => Opinion.tree(binary_tree(size, edit rng)))
+    :card_sorts => List.filled_by(20, _ => Opinion.tree(piles(size, 5, edit rng)))
+    :answers => answers(size, 10 * size, edit rng)
+    :noisy => answers(size, 5, edit rng)
+  }
+}
+
+fn usage() -> u8 {
+  Log.line("usage: bench WORKLOAD ITEMS, with at least 20 items and one of {Workload.all}")
+  2
+}
+
+fn main() -> u8 {
+  [name, count] = Env.args() else return usage()
+  workload = Workload.all.first_where(known => name == known.name) else return usage()
+  size = count.to_int() else return usage()
+  if size < 20 { return usage() }
+  opinions = workload.opinions(size)
+
+  start = Clock.monotonic()
+  outcome = "a tree of {build(opinions).items.size}" catch tangle {
+    "a tangle of {tangle.items.size}"
+  }
+
+  built = Clock.monotonic()
+  dropped = build_dropping_conflicts(opinions).dropped.count()
+  Console.print(
+    "{workload.name} {size}: {outcome} in {(built - start).ms()} ms, {dropped} dropped in {(Clock.monotonic() - built).ms()} ms"
+  )
+  0
+}
