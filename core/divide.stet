@@ -13,6 +13,13 @@ pub data Group { items: List<Item> = [], triples: List<Triple> = [], outlines: L
 // A tree of numbered items, which are listed from left to right.
 pub data Division { shape: Shape, items: List<Item> }
 
+// Returns where each item is, from the left.
+pub fn Division.positions(self) -> List<Size> {
+  var positions = List.filled(@items.size, Size(0))
+  for at, item in @items { positions[item] = at }
+  positions
+}
+
 // A group that can't be divided, as just enough statements to tie all of its items together.
 pub data Stuck { ties: List<Triple> }
 
@@ -22,7 +29,7 @@ pub fn Group.of(item_count: Size, constraints: [Constraint]) -> Group {
   group
 }
 
-pub fn Group.add(edit self, constraint: Constraint) {
+fn Group.add(edit self, constraint: Constraint) {
   match constraint {
     :triple(triple) => @triples.push(triple)
     :outline(outline) => @outlines.push(outline)

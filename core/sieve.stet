@@ -1,43 +1,128 @@
 // Chooses which statements to give up. They're taken from the most trusted down, and each is kept
-// unless it conflicts with those that have been kept already.
+// unless it conflicts with those that have been kept already. The rest of this file is about
+// getting that answer without a search for each statement.
 
 import ./constraint { Constraint, Item, Outline, Triple }
-import ./divide { Division, Group, divide }
+import ./divide { Division, Group, Stuck, divide }
+import ./splits { Splits }
 
 pub data Selection { division: Division, dropped: List<Triple> }
 
 // `ranked` has the most trusted constraint first.
 pub fn sift(item_count: Size, ranked: [Constraint]) -> Selection {
-  kept = Group.of(item_count, [])
-  division = divide(kept) catch _ { panic("nothing ties the items yet") }
-  var sieve = Sieve { kept, division }
-  for constraint in ranked {
-    match constraint {
-      :triple(triple) => sieve.offer_triple(triple)
-      :outline(outline) => sieve.offer_outline(outline)
-    }
-  }
-
+  var sieve = Sieve.new(item_count)
+  sieve.offer_all(ranked, ranked.size)
   Selection { division: sieve.division, dropped: sieve.dropped }
 }
 
-type Sieve { kept: Group, division: Division, dropped: List<Triple> = [] }
-
-fn Sieve.offer_triple(edit self, triple: Triple) {
-  var trial = copy @kept
-  trial.triples.push(triple)
-  @division = divide(trial) catch _ { return @dropped.push(triple) }
-  @kept = trial
+type Sieve {
+  kept: Group,
+  // The tree that `divide` gives for what's kept, and where each item is in it.
+  division: Division,
+  positions: List<Size>,
+  splits: Splits,
+  dropped: List<Triple> = [],
 }
 
-// Every one of the tree's statements is offered. A few would imply the rest, but if one of those
-// few were dropped, what it implied could then lose to a less trusted statement.
-fn Sieve.offer_outline(edit self, outline: Outline) {
-  var done = Set<Item>()
-  for leaf in outline.leaves {
-    done.add(leaf.item)
-    outline
-      .restricted(item => done.has(item))
-      .each_triple_with(leaf.item, triple => @offer_triple(triple))
+fn Sieve.new(item_count: Size) -> Sieve {
+  kept = Group.of(item_count, [])
+  division = divide(kept) catch _ { panic("nothing ties the items yet") }
+  Sieve { kept, positions: division.positions(), division, splits: Splits.new(item_count) }
+}
+
+// One search can accept a whole batch. Batches grow while that works, and shrink to find a
+// conflict.
+fn Sieve.offer_all(edit self, constraints: [Constraint], first_batch_size: Size) {
+  var at = 0, batch_size = first_batch_size
+  while at < constraints.size {
+    if constraints[at] is :triple(triple) and @settle_without_search(triple) {
+      at += 1
+      continue
+    }
+
+    batch = constraints[at..].first_items(batch_size)
+    stuck = @try_to_keep(batch) else {
+      at += batch.size
+      batch_size = batch.size * 2
+      continue
+    }
+
+    batch_size = batch.size.ceil_div(2)
+    if batch.size > 1 { continue }
+    at += 1
+    match batch[0] {
+      :outline(outline) => @offer_in_pieces(outline)
+      :triple(triple) => {
+        @dropped.push(triple)
+        @splits.learn(stuck, triple)
+      }
+    }
+  }
+}
+
+// What the kept statements say about another one, as far as can be seen without a search.
+type Verdict = implied | fits | impossible | unknown
+
+// If `divide` gives a node just two children, then every tree that satisfies the kept statements
+// divides those items in the same way.
+fn Sieve.verdict(self, triple: Triple) -> Verdict {
+  shape = @division.shape
+  first = @positions[triple.first]
+  odd = @positions[triple.odd]
+  pair = shape.nodes[shape.common_ancestor(first, @positions[triple.second])]
+  if not pair.covers(odd) {
+    return if shape.nodes[shape.common_ancestor(first, odd)].child_count == 2 {
+      :implied
+    } else {
+      :fits
+    }
+  }
+
+  if pair.child_count == 2 or @splits.rule_out(triple) { :impossible } else { :unknown }
+}
+
+fn Sieve.settle_without_search(edit self, triple: Triple) -> Bool {
+  match @verdict(triple) {
+    :implied => {}
+    :fits => @kept.triples.push(triple)
+    :impossible => @dropped.push(triple)
+    :unknown => return false
+  }
+
+  true
+}
+
+// Drops what's plainly impossible and keeps the rest, or else changes nothing and says what's
+// stuck.
+fn Sieve.try_to_keep(edit self, batch: [Constraint]) -> Stuck? {
+  var trial = copy @kept, impossible = List<Triple>()
+  for constraint in batch {
+    match constraint {
+      :outline(outline) => trial.outlines.push(outline)
+      :triple(triple) => match @verdict(triple) {
+        :implied => {}
+        :impossible => impossible.push(triple)
+        :fits | :unknown => trial.triples.push(triple)
+      }
+    }
+  }
+
+  @division = divide(trial) catch stuck { return stuck }
+  @positions = @division.positions()
+  @kept = trial
+  @dropped.append(impossible)
+  none
+}
+
+// Offers every statement of a tree that can't be kept whole. A few would imply the rest, but if one
+// of those few were dropped, what it implied could then lose to a less trusted statement.
+fn Sieve.offer_in_pieces(edit self, outline: Outline) {
+  var waiting = Set.of(outline.leaves.map(leaf => leaf.item))
+  for next in waiting.keys() {
+    _ = waiting.swap_remove(next)
+    var triples = List<Constraint>()
+    present = outline.restricted(item => not waiting.has(item))
+    present.each_triple_with(next, triple => triples.push(:triple(triple)))
+    @offer_all(triples, 1)
   }
 }
