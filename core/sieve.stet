@@ -117,7 +117,7 @@ fn Sieve.try_to_keep(edit self, batch: [Constraint]) -> Stuck? {
 // Offers every statement of a tree that can't be kept whole. A few would imply the rest, but if one
 // of those few were dropped, what it implied could then lose to a less trusted statement.
 fn Sieve.offer_in_pieces(edit self, outline: Outline) {
-  var waiting = Set.of(outline.leaves.map(leaf => leaf.item))
+  var waiting = @keep_undisputed(outline)
   for next in waiting.keys() {
     _ = waiting.swap_remove(next)
     var triples = List<Constraint>()
@@ -125,4 +125,33 @@ fn Sieve.offer_in_pieces(edit self, outline: Outline) {
     present.each_triple_with(next, triple => triples.push(:triple(triple)))
     @offer_all(triples, 1)
   }
+}
+
+// Keeps the tree without its disputed items, and returns those. There are often only a few, and
+// then most of the tree's statements never have to be listed.
+fn Sieve.keep_undisputed(edit self, outline: Outline) -> Set<Item> {
+  var disputed = Set<Item>()
+  while @try_to_keep_without(outline, disputed) is some(stuck) {
+    // What was kept before has no conflict, so some of the ties are always this tree's.
+    for tie in stuck.knot().ties {
+      if tie.opinion == outline.opinion { disputed.extend([tie.first, tie.second, tie.odd]) }
+    }
+  }
+
+  // That also sets aside innocent items, so each gets a chance to return.
+  for item in disputed.keys() {
+    _ = disputed.swap_remove(item)
+    if @try_to_keep_without(outline, disputed) is none {
+      // It's part of the one that was just kept.
+      _ = @kept.outlines.remove(@kept.outlines.size - 2)
+    } else {
+      disputed.add(item)
+    }
+  }
+
+  disputed
+}
+
+fn Sieve.try_to_keep_without(edit self, outline: Outline, left_out: Set<Item>) -> Stuck? {
+  @try_to_keep([:outline(outline.restricted(item => not left_out.has(item)))])
 }

@@ -1,4 +1,5 @@
-import closeness { build, build_dropping_conflicts }
+import closeness { Opinion, Statement, Tangle, Tree, build, build_dropping_conflicts }
+import random
 import ./model { Fact, World, fact_of, groups_of, trees_satisfying }
 
 fn check_dropping(world: World) {
@@ -33,4 +34,55 @@ fn check_dropping(world: World) {
 test "a statement is only dropped when no tree has it with the kept ones that outrank it" {
   first = each(0..10) * 300
   for seed in first..first + 300 { check_dropping(World.generate(seed)) }
+}
+
+fn random_tree(names: [Text], edit rng: random.Rng) -> Tree {
+  var parts = names.map(name => Tree.leaf(name))
+  while parts.size > 1 {
+    rng.shuffle(edit parts)
+    members = parts.split_off(parts.size - min(2 + rng.below(3), parts.size))
+    parts.push(Tree.group(members))
+  }
+
+  parts[0]
+}
+
+// Six items are too few for long batches or many remembered splits. Here `build` is the judge,
+// since both of its outcomes are checked.
+test "the same holds of larger collections" {
+  var rng = random.new(u64(each(0..12))), opinions = List<Opinion>()
+  var names = List.filled_by(10 + rng.below(50), item => "{item}")
+  for _ in 0..400 {
+    rng.shuffle(edit names)
+    size = if rng.below(50) == 0 { 10 } else { 3 }
+    opinions.push(
+      if size == 3 and rng.below(10) > 0 {
+        Opinion.answer(names[0], names[1], names[2])
+      } else {
+        Opinion.tree(random_tree(names[..size], edit rng))
+      }
+    )
+  }
+
+  compromise = build_dropping_conflicts(opinions)
+  var kept = List<Opinion>(), broken = Set<(Int, Statement)>()
+  for at, opinion in opinions {
+    made: List<Statement> = match opinion.content {
+      :tree(tree) => tree.statements()
+      :answer(answer) => [answer]
+    }
+
+    for statement in made {
+      if compromise.tree.satisfies(statement) { kept.push(Opinion { content: :answer(statement) }) }
+    }
+
+    for statement in made {
+      if compromise.tree.satisfies(statement) { continue }
+      broken.add((at, statement))
+      expect build(kept + [Opinion { content: :answer(statement) }]) fails Tangle { .. }
+    }
+  }
+
+  reported = compromise.dropped.list().map(citation => (Int(citation.opinion), citation.statement))
+  expect reported.size == broken.size and Set.of(reported) == broken
 }
