@@ -2,6 +2,7 @@
 // unless it conflicts with those that have been kept already. The rest of this file is about
 // getting that answer without a search for each statement.
 
+import graph { UnionFind }
 import ./constraint { Constraint, Item, Outline, Triple }
 import ./divide { Division, Group, Stuck, divide }
 import ./splits { Splits }
@@ -22,6 +23,7 @@ type Sieve {
   positions: List<Size>,
   splits: Splits,
   dropped: List<Triple> = [],
+  size_after_thinning: Size = 0,
 }
 
 fn Sieve.new(item_count: Size) -> Sieve {
@@ -92,9 +94,10 @@ fn Sieve.settle_without_search(edit self, triple: Triple) -> Bool {
   true
 }
 
-// Drops what's plainly impossible and keeps the rest, or else changes nothing and says what's
+// Drops what's plainly impossible and keeps the rest, or else takes none of it and says what's
 // stuck.
 fn Sieve.try_to_keep(edit self, batch: [Constraint]) -> Stuck? {
+  if @kept.triples.size > @size_after_thinning * 5 / 4 { @thin_out() }
   var trial = copy @kept, impossible = List<Triple>()
   for constraint in batch {
     match constraint {
@@ -112,6 +115,24 @@ fn Sieve.try_to_keep(edit self, batch: [Constraint]) -> Stuck? {
   @kept = trial
   @dropped.append(impossible)
   none
+}
+
+// Forgets the kept statements that follow from others with the same odd one, to speed up searches.
+// If a is tied to b, and b to c, apart from some item, then so is a to c.
+fn Sieve.thin_out(edit self) {
+  @kept.triples.sort_by_int(triple => triple.odd)
+  var needed = List<Triple>()
+  for same_odd in @kept.triples.chunks_by(triple => triple.odd) {
+    var sets = UnionFind.new(), slots = Map<Item, Size>()
+    for triple in same_odd {
+      first = Size(slots.get_or_insert(triple.first, slots.size))
+      second = Size(slots.get_or_insert(triple.second, slots.size))
+      if sets.union(first, second) { needed.push(triple) }
+    }
+  }
+
+  @size_after_thinning = needed.size
+  @kept.triples = needed
 }
 
 // Offers every statement of a tree that can't be kept whole. A few would imply the rest, but if one
