@@ -3,6 +3,7 @@
 
 pub module
 
+import scan
 import ./core/checked { checked_tangle, checked_tree }
 import ./core/constraint { Problem }
 import ./core/divide { Group, divide }
@@ -18,6 +19,7 @@ pub type Citation = opinion_module.Citation
 pub type Content = opinion_module.Content
 pub type Dropped = dropped_module.Dropped
 pub type Opinion = opinion_module.Opinion
+pub type ParseError = scan.ParseError
 pub type RepeatedItem = statement_module.RepeatedItem
 pub type Statement = statement_module.Statement
 pub type Tangle = tangle_module.Tangle

@@ -1,0 +1,30 @@
+// Runs a wide tree and a deep one through both ways of building.
+
+import closeness { Opinion, Statement, Tree, build, build_dropping_conflicts }
+
+// Both kinds of tree have ((a, b), c) at the bottom.
+fn balanced(from: Int, to: Int) -> Text {
+  if to - from == 1 {
+    return if from == 0 { "((a, b), c)" } else { "{from}" }
+  }
+
+  middle = (from + to) / 2
+  "({balanced(from, middle)}, {balanced(middle, to)})"
+}
+
+fn chain(depth: Size) -> Text {
+  "(".repeat(depth) + "((a, b), c)" + List.filled_by(depth, item => ", {item})").join("")
+}
+
+fn main() {
+  for text in [balanced(0, 100_000), chain(3000)] {
+    tree = Tree.parse(text)
+    if build([Opinion.tree(tree)]) != tree { panic("a tree didn't come back as it was") }
+  }
+
+  for text in [balanced(0, 1000), chain(300)] {
+    opinions = [Opinion.tree(Tree.parse(text)), Opinion.answer("b", "c", odd: "a", trust: 1)]
+    lost = build_dropping_conflicts(opinions).dropped.list().map(citation => citation.statement)
+    if lost != [Statement("a", "b", "c")] { panic("a small correction should cost one statement") }
+  }
+}
