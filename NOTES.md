@@ -11,3 +11,14 @@
 4. A failure blames only statements that were really made, and those alone are enough to rule out every tree.
 5. When I ask to drop conflicts, a statement is only given up if it can't hold together with kept statements that are at least as trusted.
 6. Nothing is given up silently: the dropped statements are exactly those that the tree doesn't satisfy.
+
+## Other rules
+- Items are compared byte for byte, so `Cat` and `cat` are two items. Any text is a name, even an empty one.
+- A tree or a statement that names an item twice is refused, with `RepeatedItem`.
+- A group of one is just its member. No opinions give an empty tree, whose text is empty and which has no root.
+- A result's branches are in the order that their items were first mentioned. An answer mentions its pair in byte order, and then its odd one.
+- A result has only the groups that the statements force at each division. Other trees may satisfy them too.
+- Trust isn't a vote: any number of equally or less trusted later opinions can't outweigh one. So the number of dropped statements needn't be the least possible.
+- A partial tree loses single statements, and never an item. A statement that two opinions make is dropped once for each.
+- A tangle is one conflict, even if there are several. It's trimmed, but needn't be the smallest.
+- In a tree's text, spaces around a bare name are ignored, and a final semicolon is optional. Newick's branch lengths, group names and comments are refused.
