@@ -66,7 +66,7 @@ Making, reading and writing trees are tested by examples and round trips.
 
 | Opinions | Items | `build` | Dropping conflicts |
 |-|-:|-:|-:|
-| Three trees that agree | 1,000,000 | 2.3 s | 2.4 s |
+| Three copies of one tree | 1,000,000 | 2.3 s | 2.4 s |
 | One tree, as deep as it can be | 10,000 | 0.4 s | 0.4 s |
 | A tree, and an answer that contradicts it | 10,000 | 1 ms | 2.2 s |
 | Two unrelated trees | 1,000 | 1 ms | 5 s |
@@ -74,3 +74,4 @@ Making, reading and writing trees are tested by examples and round trips.
 | 50,000 answers, a fifth of them random | 1,000 | 4 ms | 2.6 s |
 | 150,000 answers, a fifth of them random | 3,000 | 16 ms | 50 s |
 | 20 people's piles, with 5% misplaced | 300 | 1 ms | 2.2 s |
+| 20 people's piles, with 5% misplaced | 1,000 | not timed | over 90 s |

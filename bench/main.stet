@@ -4,7 +4,7 @@ import closeness { Opinion, Statement, Tree, build, build_dropping_conflicts }
 import random { Rng }
 
 type Workload =
-  | agreeing    // Three trees that agree, as large as the collection.
+  | agreeing    // Three copies of one tree.
   | chain       // One tree that's as deep as it can be.
   | piles       // One tree with piles of ten items, and a trusted answer that contradicts it.
   | corrected   // One binary tree, and a trusted answer that contradicts it.
