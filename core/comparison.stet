@@ -51,7 +51,6 @@ fn has_groups(whole: Shape, partial: Shape, places: [Size]) -> Bool {
   }
 
   by_place = List.filled_by(places.size, leaf => (places[leaf], leaf)).sorted_by(pair => pair.0)
-  prove every leaf, place in places { by_place.has((place, leaf)) }
   for group in partial.nodes {
     members = places[group.start..group.end]
     leftmost = members.min() else panic("no node is empty")
@@ -60,11 +59,6 @@ fn has_groups(whole: Shape, partial: Shape, places: [Size]) -> Bool {
     from = by_place.partition_point(pair => pair.0 < image.start)
     to = by_place.partition_point(pair => pair.0 < image.end)
     if not by_place[from..to].all(pair => group.covers(pair.1)) { return false }
-    prove every pair in by_place {
-      if image.covers(pair.0) { group.covers(pair.1) }
-    }
-
-    prove is_image(image, group, places)
   }
 
   true

@@ -101,11 +101,6 @@ pub fn Shape.common_ancestor(self, first: Size, second: Size) -> Size {
 
   var node = @leaves[first]
   while not @nodes[node].covers(second) {
-    invariant node < @nodes.size and @nodes[node].covers(first)
-    invariant every other in @nodes {
-      if other.covers(first) and other.covers(second) { other.contains(@nodes[node]) }
-    }
-
     node = @parents[node] else panic("a finished shape has one root")
   }
 

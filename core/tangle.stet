@@ -122,6 +122,7 @@ proof fn some_node_has_only_part(tangle: Tangle, tree: Tree, count: Int) {
   some_node_has_only_part(tangle, tree, count - 1)
   if nodes.first_where(node => has_only_part(tree, node, tangle.items, count - 1))
       is some(earlier) {
+    // Both have the earlier item that the statement ties the next one to.
     prove earlier.start < pair.end and pair.start < earlier.end
     larger = if pair.start <= earlier.start and earlier.end <= pair.end { pair } else { earlier }
     prove has_only_part(tree, larger, tangle.items, count)
