@@ -53,6 +53,7 @@ fn Sieve.offer_all(edit self, constraints: [Constraint], first_batch_size: Size)
     if batch.size > 1 { continue }
     at += 1
     match batch[0] {
+      // allow(may-not-terminate): the pieces are all triples, so this goes one level deep.
       :outline(outline) => @offer_in_pieces(outline)
       :triple(triple) => {
         @dropped.push(triple)

@@ -33,5 +33,7 @@ pub fn Statement.new(first: Str, second: Str, odd: Str) -> Statement fails Repea
 
 // For three items that come from one tree or statement.
 internal fn Statement.of_distinct(first: Str, second: Str, odd: Str) -> Statement {
+  require first != second, first != odd, second != odd
+
   Statement(first, second, odd) catch _ { panic("no tree or statement repeats an item") }
 }

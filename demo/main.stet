@@ -4,6 +4,8 @@ import closeness { Branch, Opinion, Tree }
 
 fn print_outline(branch: Branch, indent: Str) {
   Console.print("{indent}{branch.items().join(" ")}")
+
+  // allow(may-not-terminate): a child has fewer items than its parent, and this tree is small.
   for child in branch.children() { print_outline(child, "{indent}  ") }
 }
 

@@ -9,6 +9,8 @@ fn balanced(from: Int, to: Int) -> Text {
   }
 
   middle = (from + to) / 2
+
+  // allow(may-not-terminate): each call halves the range.
   "({balanced(from, middle)}, {balanced(middle, to)})"
 }
 
