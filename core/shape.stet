@@ -10,7 +10,7 @@ pub spec fn Node.separates(self, first: Int, second: Int, odd: Int) -> Bool {
   @start <= first < @end and @start <= second < @end and not @start <= odd < @end
 }
 
-spec fn Node.contains(self, other: Node) -> Bool { @start <= other.start and other.end <= @end }
+pub spec fn Node.contains(self, other: Node) -> Bool { @start <= other.start and other.end <= @end }
 
 spec fn Node.surrounds(self, other: Node) -> Bool { @contains(other) and not other.contains(self) }
 
@@ -22,6 +22,8 @@ pub type Shape {
   pub readonly leaves: List<Size> = [],
   parents: List<Size?> = [],
   roots: List<Root> = [],
+  // Each node's children, which the code works out from `child_count`.
+  pub readonly families: ProofOnly<List<List<Size>>> = proof_only([]),
 }
   // It's a hierarchy: two nodes are either apart, or one is inside the other.
   claim every a in @nodes {
@@ -48,8 +50,62 @@ pub type Shape {
   claim every j in 0..@roots.size {
     every i in 0..j { @roots[i].start < @roots[j].start }
   }
+  // Between them the roots have every leaf, and the last of them is the last node.
+  claim if @roots.is_empty() {
+    @nodes.is_empty() and @leaves.is_empty()
+  } else {
+    @roots[0].start == 0
+      and @roots[@roots.size - 1].node == @nodes.size - 1
+      and @nodes[@nodes.size - 1].end == @leaves.size
+  }
+  claim every root in @roots { @parents[root.node] is none }
+  claim every at in 1..@roots.size {
+    are_neighbors(@nodes, @leaves, @roots[at - 1].node, @roots[at].node)
+  }
+  // A node is a single leaf, or else is divided among at least two children.
+  claim @families.size == @nodes.size and every at, node in @nodes {
+    @families[at].size == node.child_count
+      and node.child_count != 1
+      and (node.child_count == 0) == (node.end == node.start + 1)
+  }
+  claim every at, family in @families {
+    every child in family { child < at and @parents[child] == at }
+  }
+  claim every at, family in @families {
+    if not family.is_empty() {
+      @nodes[family[0]].start == @nodes[at].start
+        and family[family.size - 1] == at - 1
+        and @nodes[at - 1].end == @nodes[at].end
+    }
+  }
+  claim every family in @families {
+    every at in 1..family.size { are_neighbors(@nodes, @leaves, family[at - 1], family[at]) }
+  }
+  // No node is left out: each is a child or a root.
+  claim every at, link in @parents {
+    if link is some(parent) {
+      @families[parent].has(at)
+    } else {
+      any root in @roots { root.node == at }
+    }
+  }
 
-Shape is Equal
+// The right node starts where the left one ends, and its first leaf is the next node after that
+// one.
+spec fn are_neighbors(nodes: [Node], leaves: [Size], left: Size, right: Size) -> Bool {
+  left < nodes.size
+    and right < nodes.size
+    and nodes[left].end == nodes[right].start
+    and leaves.get(nodes[right].start) == left + 1
+}
+
+// Whether it's one tree, or empty.
+pub fn Shape.is_finished(self) -> Bool { @roots.size <= 1 }
+
+// The other fields follow from the nodes.
+Shape is Equal {
+  fn equals(self, other: Shape) -> Bool { @nodes == other.nodes }
+}
 
 // A node that has no parent yet.
 data Root { node: Size, start: Size }
@@ -64,6 +120,7 @@ pub fn Shape.add_leaf(edit self) {
   @roots.push(Root { node: @nodes.size, start })
   @leaves.push(@nodes.size)
   @nodes.push(Node { start, end: start + 1, child_count: 0 })
+  @families = proof_only(@families + [[]])
   @parents.push(none)
 }
 
@@ -74,7 +131,13 @@ pub fn Shape.join(edit self, count: Size) {
   if count < 2 { return }
   first = @roots.size - count
   start = @roots[first].start
-  for child in @roots[first..] { @parents[child.node] = @nodes.size }
+  for child in @roots[first..] {
+    invariant every at, link in old @parents { link is none or @parents[at] == link }
+
+    @parents[child.node] = @nodes.size
+  }
+
+  @families = proof_only(@families + [@roots[first..].map(root => root.node)])
   @roots.truncate(first)
   @roots.push(Root { node: @nodes.size, start })
   @nodes.push(Node { start, end: @leaves.size, child_count: count })
@@ -83,8 +146,16 @@ pub fn Shape.join(edit self, count: Size) {
 
 // Returns a node's children, from left to right.
 pub fn Shape.children(self, node: Size) -> List<Size> {
+  claim node < @nodes.size and result == @families[node]
+
   var children = List<Size>(), next = node
-  for _ in 0..@nodes[node].child_count {
+  for done in 0..@nodes[node].child_count {
+    spec family = @families[node]
+
+    invariant children.size == done
+    invariant every at, child in children { child == family[family.size - 1 - at] }
+    invariant if done < family.size { next == family[family.size - 1 - done] + 1 }
+
     children.push(next - 1)
     next = @leaves[@nodes[next - 1].start]
   }

@@ -1,6 +1,6 @@
 // A hierarchy of named items, which is both what users pass in and what they get back.
 
-part comparison, notation
+part comparison, notation, walk
 
 import scan
 import ./shape { Node, Shape }
@@ -15,6 +15,8 @@ pub type Tree {
   // An item has one position, so none is in the tree twice.
   claim every at, item in @items { @positions.get(item) == at }
   claim every item, at in @positions { at < @items.size and @items[at] == item }
+  // It's one tree, with an item on each leaf.
+  claim @shape.is_finished() and @items.size == @shape.leaves.size
 
 // Equal trees have their branches in the same order. To ignore that, see if each `honors` the
 // other.
@@ -31,7 +33,7 @@ pub spec fn Tree.shows(self, statement: Statement) -> Bool {
 
 // Puts the items on the shape's leaves, from left to right.
 internal fn Tree.of_shape(take shape: Shape, take items: List<Text>) -> Tree fails RepeatedItem {
-  require items.size == shape.leaves.size
+  require shape.is_finished(), items.size == shape.leaves.size
 
   var positions = Map<Text, Size>()
   for at, item in items {
@@ -74,23 +76,4 @@ pub fn Tree.satisfies(self, statement: Statement) -> Bool {
   second = @positions.get(statement.second) else return false
   odd = @positions.get(statement.odd) else return false
   not @shape.nodes[@shape.common_ancestor(first, second)].covers(odd)
-}
-
-// A group or a single item of a tree, which it borrows.
-pub type Branch { tree: read Tree, node: Size }
-
-// Returns the branch that has every item, or none if the tree is empty.
-pub fn Tree.root(self) -> Branch? {
-  Branch { tree: self, node: try Size.of(@shape.nodes.size - 1) }
-}
-
-// Returns all the items under this branch.
-pub fn Branch.items(self) -> [Text] {
-  node = @tree.shape.nodes[@node]
-  @tree.items[node.start..node.end]
-}
-
-// A single item has no children, and a group has at least two.
-pub fn Branch.children(self) -> List<Branch> {
-  @tree.shape.children(@node).map(node => Branch { tree: @tree, node })
 }
