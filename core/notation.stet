@@ -1,4 +1,4 @@
-// Reads and writes trees as text, such as `((cat, dog), 'sea bass')`.
+// Reads trees from text, such as `((cat, dog), 'sea bass')`.
 
 part of tree
 
@@ -50,29 +50,4 @@ fn read_name(edit input: scan.Scanner) -> Text {
     if not input.eat("'") { return name }
     name.add("'")
   }
-}
-
-// The text is what `parse` reads.
-Tree is Shown {
-  fn text(self) -> Text {
-    var opens = List.filled(@items.size, 0), closes = List.filled(@items.size, 0)
-    for node in @shape.nodes {
-      if node.child_count == 0 { continue }
-      opens[node.start] += 1
-      closes[node.end - 1] += 1
-    }
-
-    var out = ""
-    for at, item in @items {
-      if at > 0 { out.add(", ") }
-      out.add("(".repeat(opens[at]) + written_name(item) + ")".repeat(closes[at]))
-    }
-
-    out
-  }
-}
-
-fn written_name(name: Str) -> Text {
-  is_bare = not name.is_empty() and name == name.trim() and name.find_in(punctuation) is none
-  if is_bare { name } else { "'{name.replace("'", "''")}'" }
 }

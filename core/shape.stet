@@ -30,6 +30,9 @@ pub type Shape {
     every b in @nodes { not a.start < b.start < a.end < b.end }
   }
   claim every node in @nodes { node.start < node.end <= @leaves.size }
+  claim every j in 0..@nodes.size {
+    every i in 0..j { not @nodes[i].contains(@nodes[j]) }
+  }
   claim every at, leaf in @leaves {
     leaf < @nodes.size and @nodes[leaf].start == at and @nodes[leaf].end == at + 1
   }
