@@ -30,35 +30,59 @@ pub spec fn Tree.shows_all_of(self, partial: Tree) -> Bool {
 pub fn Tree.honors(self, partial: Tree) -> Bool {
   claim if result { @shows_all_of(partial) }
 
-  if not partial.items.all(item => @has(item)) { return false }
-  places = partial.items.map(item => @positions[item])
-  has_groups(@shape, partial.shape, places)
+  places = @places_of(partial) else return false
+  has_groups(@shape, partial.shape, places, List.filled(places.size, true))
 }
 
-// Whether `image` has just those leaves of a partial shape that `group` has.
-spec fn is_image(image: Node, group: Node, places: [Size]) -> Bool {
+// Returns where each of a partial tree's items is in this one, if it has them all.
+internal fn Tree.places_of(self, partial: Tree) -> List<Size>? {
+  claim if result is some(places) {
+    places.size == partial.items.size
+      and every leaf, place in places { @positions.get(partial.items[leaf]) == place }
+  }
+
+  if not partial.items.all(item => @has(item)) { return none }
+  partial.items.map(item => @positions[item])
+}
+
+// Whether `image` has just those of a partial shape's present leaves that `group` has.
+spec fn is_image(image: Node, group: Node, places: [Size], is_present: [Bool]) -> Bool {
   every leaf, place in places {
-    (image.start <= place < image.end) == (group.start <= leaf < group.end)
+    if is_present.get(leaf) == true {
+      (image.start <= place < image.end) == (group.start <= leaf < group.end)
+    }
   }
 }
 
-// `places` says where each leaf of `partial` is in `whole`.
-fn has_groups(whole: Shape, partial: Shape, places: [Size]) -> Bool {
+// `places` says where each leaf of `partial` is in `whole`. Those that aren't present are ignored.
+internal fn has_groups(whole: Shape, partial: Shape, places: [Size], is_present: [Bool]) -> Bool {
+  require is_present.size == places.size
   claim if result {
     every group in partial.nodes {
-      any image in whole.nodes { is_image(image, group, places) }
+      if is_present[group.start..group.end].has(true) {
+        any image in whole.nodes { is_image(image, group, places, is_present) }
+      }
     }
   }
 
   by_place = List.filled_by(places.size, leaf => (places[leaf], leaf)).sorted_by(pair => pair.0)
+  lows = List.filled_by(places.size, leaf => if is_present[leaf] {
+    places[leaf]
+  } else {
+    Size(whole.leaves.size)
+  })
+
+  highs = List.filled_by(places.size, leaf => if is_present[leaf] { places[leaf] } else { Size(0) })
   for group in partial.nodes {
-    members = places[group.start..group.end]
-    leftmost = members.min() else panic("no node is empty")
-    rightmost = members.max() else panic("no node is empty")
+    leftmost = lows[group.start..group.end].min() else panic("no node is empty")
+    rightmost = highs[group.start..group.end].max() else panic("no node is empty")
+    if leftmost > rightmost { continue }  // None of its leaves is present.
     image = whole.nodes[whole.common_ancestor(leftmost, rightmost)]
     from = by_place.partition_point(pair => pair.0 < image.start)
     to = by_place.partition_point(pair => pair.0 < image.end)
-    if not by_place[from..to].all(pair => group.covers(pair.1)) { return false }
+    if not by_place[from..to].all(pair => group.covers(pair.1) or not is_present[pair.1]) {
+      return false
+    }
   }
 
   true

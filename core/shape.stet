@@ -180,3 +180,37 @@ pub fn Shape.common_ancestor(self, first: Size, second: Size) -> Size {
 
   node
 }
+
+pub spec fn Shape.separates(self, first: Int, second: Int, odd: Int) -> Bool {
+  any node in @nodes { node.separates(first, second, odd) }
+}
+
+// How a leaf stands to a subject: the highest node that has it without the subject, and the lowest
+// that has both. These settle every statement about the two and a third.
+pub data Bearing { apart: Node, together: Node }
+
+pub spec fn Shape.has_bearing(self, subject: Int, leaf: Int, bearing: Bearing) -> Bool {
+  every third: Size {
+    @separates(subject, leaf, third) != bearing.together.covers(third)
+      and @separates(leaf, third, subject) == bearing.apart.covers(third)
+  }
+}
+
+pub fn Shape.bearing(self, subject: Size, leaf: Size) -> Bearing {
+  claim @has_bearing(subject, leaf, result)
+
+  var node = @leaves[leaf], apart = Node { start: 0, end: 0, child_count: 0 }
+  while not @nodes[node].covers(subject) {
+    invariant node < @nodes.size and @nodes[node].covers(leaf)
+    invariant apart.end == 0
+      or (@nodes.has(apart) and apart.covers(leaf) and not apart.covers(subject))
+    invariant every other in @nodes {
+      if other.covers(leaf) { other.contains(@nodes[node]) or apart.contains(other) }
+    }
+
+    apart = @nodes[node]
+    node = @parents[node] else panic("a finished shape has one root")
+  }
+
+  Bearing { apart, together: @nodes[node] }
+}

@@ -1,6 +1,12 @@
 // Says that `first` and `second` are closer to each other than either is to `odd`. The pair is kept
 // in order, so that statements which mean the same are equal.
 pub type Statement { pub readonly first: Text, pub readonly second: Text, pub readonly odd: Text }
+  claim @first < @second and @odd != @first and @odd != @second
+
+pub spec fn Statement.says(self, first: Text, second: Text, odd: Text) -> Bool {
+  @odd == odd
+    and ((@first == first and @second == second) or (@first == second and @second == first))
+}
 
 Statement is Equal
 
@@ -34,6 +40,7 @@ pub fn Statement.new(first: Str, second: Str, odd: Str) -> Statement fails Repea
 // For three items that come from one tree or statement.
 internal fn Statement.of_distinct(first: Str, second: Str, odd: Str) -> Statement {
   require first != second, first != odd, second != odd
+  claim result.says(first, second, odd)
 
   Statement(first, second, odd) catch _ { panic("no tree or statement repeats an item") }
 }
