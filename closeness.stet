@@ -4,6 +4,7 @@
 pub module
 
 import scan
+import ./core/audit { is_exact }
 import ./core/checked { checked_tangle, checked_tree }
 import ./core/constraint { Problem }
 import ./core/divide { Group, divide }
@@ -68,6 +69,17 @@ pub data Compromise { tree: Tree, dropped: Dropped }
 pub fn build_dropping_conflicts(opinions: [Opinion]) -> Compromise {
   claim has_each_item_once(result.tree, opinions)
 
+  // The list has each statement that the tree breaks, once for each opinion that made it, and
+  // nothing else.
+  claim if result.dropped.list() returns list {
+    every citation: Citation {
+      list.count_of(citation)
+        == Int(citation.is_from(opinions) and not result.tree.shows(citation.statement))
+    }
+  }
+
+  claim result.dropped.count_by_opinion.size == opinions.size
+
   // An opinion that's reported to have lost nothing holds in full.
   claim every at, opinion in opinions {
     if result.dropped.count_by_opinion.get(at) == 0 { opinion.holds_in(result.tree) }
@@ -80,10 +92,8 @@ pub fn build_dropping_conflicts(opinions: [Opinion]) -> Compromise {
 
   tree = checked_tree(selection.division, problem.names, opinions)
   dropped = dropped_of(selection.dropped, problem.names, opinions)
-  for at, opinion in opinions {
-    if opinion.is_honored_by(tree) != (dropped.count_by_opinion[at] == 0) {
-      panic("the search misreported what it dropped")
-    }
+  if not is_exact(dropped, tree, opinions, problem, selection.disputed_by_opinion) {
+    panic("the search misreported what it dropped")
   }
 
   Compromise { tree, dropped }

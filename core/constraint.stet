@@ -40,7 +40,17 @@ pub fn Triple.partner_of(self, item: Item) -> Item {
   if item == @first { @second } else { @first }
 }
 
+pub spec fn Triple.states(self, statement: Statement, names: [Text]) -> Bool {
+  names.get(@first) is some(first)
+    and names.get(@second) is some(second)
+    and names.get(@odd) is some(odd)
+    and statement.says(first, second, odd)
+}
+
 pub fn Triple.citation(self, names: [Text], author: Str) -> Citation {
+  claim result.opinion == @opinion and result.author == author
+  claim every statement: Statement { @states(statement, names) == (statement == result.statement) }
+
   statement = Statement.of_distinct(names[@first], names[@second], names[@odd])
   Citation { statement, opinion: @opinion, author }
 }
@@ -107,7 +117,8 @@ pub fn Outline.restricted(self, keeps: fn(Item) -> Bool) -> Outline {
   Outline { leaves, opinion: @opinion }
 }
 
-// Visits each of the tree's statements that mentions this item.
+// Visits each of the tree's statements that mentions this item, with the other two from left to
+// right. The audit expects that order.
 pub fn Outline.each_triple_with(self, item: Item, visit: fn(Triple)) {
   subject = @leaves.find_where(leaf => leaf.item == item) else panic("the item is in the tree")
 

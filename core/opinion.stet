@@ -62,6 +62,13 @@ pub fn Opinion.is_honored_by(self, tree: Tree) -> Bool {
   }
 }
 
+// Whether one opinion takes precedence over another. With equal trust, the earlier one does.
+pub fn outranks(opinions: [Opinion], one: Size, other: Size) -> Bool {
+  opinions.get(one) is some(winner)
+    and opinions.get(other) is some(loser)
+    and (winner.trust > loser.trust or (winner.trust == loser.trust and one < other))
+}
+
 // The tree has each item that's mentioned exactly once, and no others.
 pub spec fn has_each_item_once(tree: Tree, opinions: [Opinion]) -> Bool {
   every item: Text {

@@ -7,13 +7,22 @@ import ./constraint { Constraint, Item, Outline, Triple }
 import ./divide { Division, Group, Stuck, divide }
 import ./splits { Splits }
 
-pub data Selection { division: Division, dropped: List<Triple> }
+pub data Selection {
+  division: Division,
+  dropped: List<Triple>,
+  // The items that were set aside from each partial tree, in the order that they were put back.
+  disputed_by_opinion: Map<Size, List<Item>>,
+}
 
 // `ranked` has the most trusted constraint first.
 pub fn sift(item_count: Size, ranked: [Constraint]) -> Selection {
   var sieve = Sieve.new(item_count)
   sieve.offer_all(ranked, ranked.size)
-  Selection { division: sieve.division, dropped: sieve.dropped }
+  Selection {
+    division: sieve.division,
+    dropped: sieve.dropped,
+    disputed_by_opinion: sieve.disputed_by_opinion,
+  }
 }
 
 type Sieve {
@@ -23,6 +32,7 @@ type Sieve {
   positions: List<Size>,
   splits: Splits,
   dropped: List<Triple> = [],
+  disputed_by_opinion: Map<Size, List<Item>> = Map(),
   size_after_thinning: Size = 0,
 }
 
@@ -140,6 +150,7 @@ fn Sieve.thin_out(edit self) {
 // of those few were dropped, what it implied could then lose to a less trusted statement.
 fn Sieve.offer_in_pieces(edit self, outline: Outline) {
   var waiting = @keep_undisputed(outline)
+  @disputed_by_opinion[outline.opinion] = waiting.keys()
   for next in waiting.keys() {
     _ = waiting.swap_remove(next)
     var triples = List<Constraint>()
