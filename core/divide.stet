@@ -11,7 +11,13 @@ import ./shape { Shape }
 pub data Group { items: List<Item> = [], triples: List<Triple> = [], outlines: List<Outline> = [] }
 
 // A tree of numbered items, which are listed from left to right.
-pub data Division { shape: Shape, items: List<Item> }
+pub data Division {
+  shape: Shape,
+  items: List<Item> = [],
+  // Why each group hangs together, if that was asked for. Where a child begins, this has one of the
+  // statements that tie it and its siblings into one. The root's children aren't tied.
+  links: List<Triple?> = [],
+}
 
 // Returns where each item is, from the left.
 pub fn Division.positions(self) -> List<Size> {
@@ -36,21 +42,27 @@ fn Group.add(edit self, constraint: Constraint) {
   }
 }
 
+// A group, with the statements that tied it together when its parent was divided.
+data Part { group: Group = Group {}, ties: List<Triple> = [] }
+
 // A tree can be as deep as it has items, so the recursion keeps its own stack of these.
-type Task = divide(Group) | join(Size)
+type Task = divide(Part) | join(Size)
 
 // The group has to have every item from 0 up.
-pub fn divide(take whole: Group) -> Division fails Stuck {
-  var division = Division { shape: Shape.new(), items: [] }
-  var slots = List.filled(whole.items.size, u32(0)), tasks: List<Task> = [:divide(whole)]
+pub fn divide(take whole: Group, with_links: Bool = false) -> Division fails Stuck {
+  var division = Division { shape: Shape.new() }
+  if with_links { division.links.grow_to(whole.items.size, none) }
+  var slots = List.filled(whole.items.size, u32(0))
+  var tasks: List<Task> = [:divide(Part { group: whole })]
   while tasks.pop() is some(task) {
     match take task {
       :join(count) => division.shape.join(count)
-      :divide(group) => if group.items is [item] {
+      :divide(Part { group, ties }) => if group.items is [item] {
         division.shape.add_leaf()
         division.items.push(item)
       } else {
-        var parts = group.split(edit slots)
+        var parts = group.split(edit slots, with_links)
+        if not ties.is_empty() { division.link(parts, ties, slots) }
         tasks.push(:join(parts.size))
         while parts.pop() is some(part) { tasks.push(:divide(part)) }
       }
@@ -60,8 +72,22 @@ pub fn divide(take whole: Group) -> Division fails Stuck {
   division
 }
 
-// `slots` is working space, with a number for each item of the whole problem.
-fn Group.split(take self, edit slots: [u32]) -> List<Group> fails Stuck {
+// Records just enough of a group's ties to connect its parts, whose items come next.
+fn Division.link(edit self, parts: [Part], ties: [Triple], part_of: [u32]) {
+  var sets = UnionFind.new(), position = @items.size, linked = 0
+  for tie in ties {
+    (one, other) = (part_of[tie.first], part_of[tie.second])
+    if one == other or not sets.union(one, other) { continue }
+    position += parts[linked].group.items.size
+    @links[position] = tie
+    linked += 1
+    if linked == parts.size - 1 { return }
+  }
+}
+
+// `slots` is working space, with a number for each item of the whole problem. It's left with the
+// part that each of this group's items went to.
+fn Group.split(take self, edit slots: [u32], with_ties: Bool) -> List<Part> fails Stuck {
   for at, item in @items { slots[item] = u32(at) }
   var sets = UnionFind.new(), ties = List<Triple>()
   @each_tie(tie => if sets.union(slots[tie.first], slots[tie.second]) { ties.push(tie) })
@@ -76,7 +102,13 @@ fn Group.split(take self, edit slots: [u32]) -> List<Group> fails Stuck {
     if root == at { next_part += 1 }
   }
 
-  @distribute(slots, part_count)
+  var parts = @distribute(slots, part_count)
+  if with_ties {
+    for edit part in parts { part.ties.reserve(part.group.items.size - 1) }
+    for tie in ties { parts[slots[tie.first]].ties.push(tie) }
+  }
+
+  parts
 }
 
 fn Group.each_tie(self, visit: fn(Triple)) {
@@ -85,12 +117,12 @@ fn Group.each_tie(self, visit: fn(Triple)) {
 }
 
 // A statement whose odd one lands apart from its pair is now satisfied, so no part gets it.
-fn Group.distribute(take self, part_of: [u32], part_count: Size) -> List<Group> {
-  var parts = List.filled(part_count, Group {})
-  for item in @items { parts[part_of[item]].items.push(item) }
+fn Group.distribute(take self, part_of: [u32], part_count: Size) -> List<Part> {
+  var parts = List.filled(part_count, Part {})
+  for item in @items { parts[part_of[item]].group.items.push(item) }
   for triple in @triples {
     part = part_of[triple.first]
-    if part_of[triple.odd] == part { parts[part].triples.push(triple) }
+    if part_of[triple.odd] == part { parts[part].group.triples.push(triple) }
   }
 
   // The branches that land in the same part stay one tree.
@@ -101,7 +133,7 @@ fn Group.distribute(take self, part_of: [u32], part_count: Size) -> List<Group> 
     for branch in 1..bounds.size {
       leaves = outline.leaves[bounds[branch - 1]..bounds[branch]]
       part = part_of[leaves[0].item]
-      edit outlines = parts[part].outlines
+      edit outlines = parts[part].group.outlines
       if latest_outline[part] != index {
         outlines.push(Outline { leaves: [], opinion: outline.opinion })
       }
