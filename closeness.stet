@@ -10,7 +10,7 @@ import ./core/constraint { Problem }
 import ./core/divide { Group, divide }
 import ./core/dropped as dropped_module { dropped_of }
 import ./core/opinion as opinion_module { has_each_item_once }
-import ./core/sieve { sift }
+import ./core/sieve { Selection, sift }
 import ./core/statement as statement_module
 import ./core/tangle as tangle_module
 import ./core/tree as tree_module
@@ -88,11 +88,12 @@ pub fn build_dropping_conflicts(opinions: [Opinion]) -> Compromise {
   problem = Problem.of(opinions)
   var ranking = List.filled_by(opinions.size, index => index)
   ranking.sort_with((a, b) => opinions[a].trust > opinions[b].trust)
-  selection = sift(problem.names.size, ranking.map(index => problem.constraints[index]))
+  Selection { ledger, disputed_by_opinion } =
+    sift(problem.names.size, ranking.map(index => problem.constraints[index]))
 
-  tree = checked_tree(selection.division, problem.names, opinions)
-  dropped = dropped_of(selection.dropped, problem.names, opinions)
-  if not is_exact(dropped, tree, opinions, problem, selection.disputed_by_opinion) {
+  tree = checked_tree(ledger.division, problem.names, opinions)
+  dropped = dropped_of(ledger.into_account().into_dropped(), problem.names, opinions)
+  if not is_exact(dropped, tree, opinions, problem, disputed_by_opinion) {
     panic("the search misreported what it dropped")
   }
 

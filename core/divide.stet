@@ -19,13 +19,6 @@ pub data Division {
   links: List<Triple?> = [],
 }
 
-// Returns where each item is, from the left.
-pub fn Division.positions(self) -> List<Size> {
-  var positions = List.filled(@items.size, Size(0))
-  for at, item in @items { positions[item] = at }
-  positions
-}
-
 // A group that can't be divided, as just enough statements to tie all of its items together.
 pub data Stuck { ties: List<Triple> }
 

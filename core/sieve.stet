@@ -4,12 +4,11 @@
 
 import graph { UnionFind }
 import ./constraint { Constraint, Item, Outline, Triple }
-import ./divide { Division, Group, Stuck, divide }
-import ./splits { Splits }
+import ./divide { Group, Stuck, divide }
+import ./ledger { Ledger, Reason }
 
 pub data Selection {
-  division: Division,
-  dropped: List<Triple>,
+  ledger: Ledger,
   // The items that were set aside from each partial tree, in the order that they were put back.
   disputed_by_opinion: Map<Size, List<Item>>,
 }
@@ -18,28 +17,21 @@ pub data Selection {
 pub fn sift(item_count: Size, ranked: [Constraint]) -> Selection {
   var sieve = Sieve.new(item_count)
   sieve.offer_all(ranked, ranked.size)
-  Selection {
-    division: sieve.division,
-    dropped: sieve.dropped,
-    disputed_by_opinion: sieve.disputed_by_opinion,
-  }
+  Selection { ledger: take sieve.ledger, disputed_by_opinion: take sieve.disputed_by_opinion }
 }
 
 type Sieve {
   kept: Group,
-  // The tree that `divide` gives for what's kept, and where each item is in it.
-  division: Division,
-  positions: List<Size>,
-  splits: Splits,
-  dropped: List<Triple> = [],
+  // Its division is the one that `divide` gives for what's kept.
+  ledger: Ledger,
   disputed_by_opinion: Map<Size, List<Item>> = Map(),
   size_after_thinning: Size = 0,
 }
 
 fn Sieve.new(item_count: Size) -> Sieve {
   kept = Group.of(item_count, [])
-  division = divide(kept) catch _ { panic("nothing ties the items yet") }
-  Sieve { kept, positions: division.positions(), division, splits: Splits.new(item_count) }
+  division = divide(kept, with_links: true) catch _ { panic("nothing ties the items yet") }
+  Sieve { kept, ledger: Ledger(division) }
 }
 
 // One search can accept a whole batch. Batches grow while that works, and shrink to find a
@@ -66,23 +58,25 @@ fn Sieve.offer_all(edit self, constraints: [Constraint], first_batch_size: Size)
       // allow(may-not-terminate): the pieces are all triples, so this goes one level deep.
       :outline(outline) => @offer_in_pieces(outline)
       :triple(triple) => {
-        @dropped.push(triple)
-        @splits.learn(stuck, triple)
+        @ledger.learn(stuck, triple)
+        @ledger.give_up(triple, :split)
       }
     }
   }
 }
 
 // What the kept statements say about another one, as far as can be seen without a search.
-type Verdict = implied | fits | impossible | unknown
+type Verdict = implied | fits | impossible(Reason) | unknown
 
 // If `divide` gives a node just two children, then every tree that satisfies the kept statements
 // divides those items in the same way.
 fn Sieve.verdict(self, triple: Triple) -> Verdict {
-  shape = @division.shape
-  first = @positions[triple.first]
-  odd = @positions[triple.odd]
-  pair = shape.nodes[shape.common_ancestor(first, @positions[triple.second])]
+  shape = @ledger.division.shape
+  positions = @ledger.layout.positions
+  first = positions[triple.first]
+  odd = positions[triple.odd]
+  node = shape.common_ancestor(first, positions[triple.second])
+  pair = shape.nodes[node]
   if not pair.covers(odd) {
     return if shape.nodes[shape.common_ancestor(first, odd)].child_count == 2 {
       :implied
@@ -91,14 +85,15 @@ fn Sieve.verdict(self, triple: Triple) -> Verdict {
     }
   }
 
-  if pair.child_count == 2 or @splits.rule_out(triple) { :impossible } else { :unknown }
+  if pair.child_count == 2 { return :impossible(:fork(node)) }
+  if @ledger.splits.rule_out(triple) { :impossible(:split) } else { :unknown }
 }
 
 fn Sieve.settle_without_search(edit self, triple: Triple) -> Bool {
   match @verdict(triple) {
     :implied => {}
     :fits => @kept.triples.push(triple)
-    :impossible => @dropped.push(triple)
+    :impossible(reason) => @ledger.give_up(triple, reason)
     :unknown => return false
   }
 
@@ -109,22 +104,24 @@ fn Sieve.settle_without_search(edit self, triple: Triple) -> Bool {
 // stuck.
 fn Sieve.try_to_keep(edit self, batch: [Constraint]) -> Stuck? {
   if @kept.triples.size > @size_after_thinning * 5 / 4 { @thin_out() }
-  var trial = copy @kept, impossible = List<Triple>()
+  var trial = copy @kept, impossible = List<(Triple, Reason)>()
   for constraint in batch {
     match constraint {
       :outline(outline) => trial.outlines.push(outline)
       :triple(triple) => match @verdict(triple) {
         :implied => {}
-        :impossible => impossible.push(triple)
+        :impossible(reason) => impossible.push((triple, reason))
         :fits | :unknown => trial.triples.push(triple)
       }
     }
   }
 
-  @division = divide(trial) catch stuck { return stuck }
-  @positions = @division.positions()
+  division = divide(trial, with_links: true) catch stuck { return stuck }
+
+  // These were ruled out by the old division, which owes nothing to the rest of the batch.
+  for (triple, reason) in impossible { @ledger.give_up(triple, reason) }
+  @ledger.move_to(division)
   @kept = trial
-  @dropped.append(impossible)
   none
 }
 

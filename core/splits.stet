@@ -3,47 +3,101 @@
 // If one more statement leaves a group stuck, then the kept ones already tie that group into just
 // two sides. No statement within the group can ever tie one side to the other.
 
-import graph { UnionFind }
-import ./constraint { Triple }
-import ./divide { Stuck }
+import ./constraint { Item, Triple }
+import ./cut { Cut, Layout, Side, is_crossing }
 
 // Which side an item is on, if either, with a bit for each of 64 splits.
 data Sides { left: u64 = 0, right: u64 = 0 }
 
-pub type Splits { sides_of: List<List<Sides>>, count: Size = 0 }
-
-pub fn Splits.new(item_count: Size) -> Splits {
-  Splits { sides_of: List.filled(item_count, List<Sides>()) }
+fn Sides.with_bit(self, bit: u64, side: Side) -> Sides {
+  Sides {
+    left: if side == :left { @left | bit } else { @left & ~bit },
+    right: if side == :right { @right | bit } else { @right & ~bit },
+  }
 }
 
-// `stuck` has to have been divisible until `refused` was added.
-pub fn Splits.learn(edit self, stuck: Stuck, refused: Triple) {
-  word = @count / 64
-  bit = u64(1) << (@count % 64)
-  @count += 1
-  for edit sides in @sides_of { sides.grow_to(word + 1, Sides {}) }
+fn has_crossing(first: Sides, second: Sides, odd: Sides) -> Bool {
+  across = (first.left & second.right) | (first.right & second.left)
+  across & (odd.left | odd.right) != 0
+}
 
-  var sets = UnionFind.new()
-  for tie in stuck.ties {
-    if tie != refused { _ = sets.union(tie.first, tie.second) }
+// Each page has 64 splits, as the sides of every item.
+pub type Splits { pages: List<List<Sides>> = [], count: Size = 0 }
+
+pub fn Splits.new() -> Splits {
+  claim every triple: Triple { not result.cover(triple) }
+
+  Splits {}
+}
+
+spec fn page_covers(page: [Sides], triple: Triple) -> Bool {
+  page.get(triple.first) is some(first)
+    and page.get(triple.second) is some(second)
+    and page.get(triple.odd) is some(odd)
+    and has_crossing(first, second, odd)
+}
+
+pub spec fn Splits.cover(self, triple: Triple) -> Bool {
+  any page in @pages { page_covers(page, triple) }
+}
+
+pub fn Splits.learn(edit self, cut: Cut, layout: Layout) {
+  claim every triple: Triple {
+    if @cover(triple) {
+      (old self).cover(triple) or cut.is_crossed_by(triple, layout)
+    }
   }
 
-  left = sets.find(refused.first)
-  for tie in stuck.ties {
-    for item in [tie.first, tie.second] {
-      edit sides = @sides_of[item][word]
-      if sets.find(item) == left { sides.left |= bit } else { sides.right |= bit }
+  if @count % 64 == 0 { @pages.push(List.filled(layout.positions.size, Sides {})) }
+  last = @pages.size - 1
+  @pages[last] = with_cut(@pages[last], u64(1) << (@count % 64), cut, layout)
+  @count += 1
+}
+
+fn with_cut(page: [Sides], bit: u64, cut: Cut, layout: Layout) -> List<Sides> {
+  claim every triple: Triple {
+    if page_covers(result, triple) {
+      page_covers(page, triple) or cut.is_crossed_by(triple, layout)
     }
+  }
+
+  marked =
+    List.filled_by(page.size, item => page[item].with_bit(bit, cut.side_of(Item(item), layout)))
+  prove every triple: Triple {
+    if page_covers(marked, triple) {
+      page_covers(page, triple) or cut.is_crossed_by(triple, layout)
+    }
+  } by {
+    bit_adds_one_split(
+      page[triple.first],
+      page[triple.second],
+      page[triple.odd],
+      bit,
+      cut.side_of(triple.first, layout),
+      cut.side_of(triple.second, layout),
+      cut.side_of(triple.odd, layout),
+    )
+  }
+
+  marked
+}
+
+proof fn bit_adds_one_split(
+  first: Sides,
+  second: Sides,
+  odd: Sides,
+  bit: u64,
+  a: Side,
+  b: Side,
+  c: Side,
+) {
+  claim if has_crossing(first.with_bit(bit, a), second.with_bit(bit, b), odd.with_bit(bit, c)) {
+    has_crossing(first, second, odd) or is_crossing(a, b, c)
   }
 }
 
 pub fn Splits.rule_out(self, triple: Triple) -> Bool {
-  for word, first in @sides_of[triple.first] {
-    second = @sides_of[triple.second][word]
-    odd = @sides_of[triple.odd][word]
-    across = (first.left & second.right) | (first.right & second.left)
-    if across & (odd.left | odd.right) != 0 { return true }
-  }
+  claim result == @cover(triple)
 
-  false
+  @pages.any(page => has_crossing(page[triple.first], page[triple.second], page[triple.odd]))
 }
