@@ -9,7 +9,8 @@ import ./core/checked { checked_tangle, checked_tree }
 import ./core/constraint { Problem }
 import ./core/divide { Group, divide }
 import ./core/dropped as dropped_module { dropped_of }
-import ./core/opinion as opinion_module { has_each_item_once }
+import ./core/fairness { is_fair }
+import ./core/opinion as opinion_module { has_each_item_once, is_forced_out }
 import ./core/sieve { Selection, sift }
 import ./core/statement as statement_module
 import ./core/tangle as tangle_module
@@ -65,9 +66,28 @@ pub data Compromise { tree: Tree, dropped: Dropped }
 
 // Returns a tree of all the items, whatever the opinions are. A statement is only dropped if no
 // tree satisfies it together with the kept statements that are at least as trusted. Of two opinions
-// with equal trust, the earlier one wins.
+// with equal trust, the earlier one wins. The search isn't proved, so all of that is checked on
+// every call.
 pub fn build_dropping_conflicts(opinions: [Opinion]) -> Compromise {
   claim has_each_item_once(result.tree, opinions)
+
+  // No statement is given up to keep a less trusted one.
+  claim every at, opinion in opinions {
+    every statement: Statement {
+      if opinion.makes(statement) and not result.tree.shows(statement) {
+        is_forced_out(statement, result.tree, opinions, at)
+      }
+    }
+  }
+
+  // Someone who agrees with everyone as trusted as they are loses nothing, whatever the rest say.
+  claim every opinion in opinions {
+    every tree: Tree {
+      if every other in opinions { other.trust < opinion.trust or other.holds_in(tree) } {
+        opinion.holds_in(result.tree)
+      }
+    }
+  }
 
   // The list has each statement that the tree breaks, once for each opinion that made it, and
   // nothing else.
@@ -92,7 +112,12 @@ pub fn build_dropping_conflicts(opinions: [Opinion]) -> Compromise {
     sift(problem.names.size, ranking.map(index => problem.constraints[index]))
 
   tree = checked_tree(ledger.division, problem.names, opinions)
-  dropped = dropped_of(ledger.into_account().into_dropped(), problem.names, opinions)
+  account = ledger.into_account()
+  if not is_fair(account, problem.names, tree, opinions) {
+    panic("the search dropped a statement unfairly")
+  }
+
+  dropped = dropped_of(account.into_dropped(), problem.names, opinions)
   if not is_exact(dropped, tree, opinions, problem, disputed_by_opinion) {
     panic("the search misreported what it dropped")
   }

@@ -69,6 +69,26 @@ pub fn outranks(opinions: [Opinion], one: Size, other: Size) -> Bool {
     and (winner.trust > loser.trust or (winner.trust == loser.trust and one < other))
 }
 
+// Whatever `tree` satisfies of one opinion, of more trusted ones and of equally trusted earlier
+// ones, the rival satisfies too. It's free to break all the others.
+pub spec fn keeps_what_outranks(rival: Tree, tree: Tree, opinions: [Opinion], at: Int) -> Bool {
+  every other_at, other in opinions {
+    if opinions.get(at) is some(own)
+        and (other.trust > own.trust or (other.trust == own.trust and other_at <= at)) {
+      every statement: Statement {
+        if other.makes(statement) and tree.shows(statement) { rival.shows(statement) }
+      }
+    }
+  }
+}
+
+// Giving up everything that ranks lower wouldn't have saved this statement of one opinion.
+pub spec fn is_forced_out(statement: Statement, tree: Tree, opinions: [Opinion], at: Int) -> Bool {
+  every rival: Tree {
+    if keeps_what_outranks(rival, tree, opinions, at) { not rival.shows(statement) }
+  }
+}
+
 // The tree has each item that's mentioned exactly once, and no others.
 pub spec fn has_each_item_once(tree: Tree, opinions: [Opinion]) -> Bool {
   every item: Text {
