@@ -70,7 +70,12 @@ pub fn Overlay.losses_with(self, subject: Size, is_present: [Bool]) -> List<Trio
     }
 
     if left == subject or not is_present[left] { continue }
-    for right in left + 1..sights.size {
+    Bearing { apart, together } = sights[left].in_partial
+    near_subject = @partial.bearing(left, subject).apart
+    var right = left + 1
+    while right < sights.size {
+      decreases sights.size - right
+      invariant left < right
       invariant every trio: Trio {
         losses.count_of(trio) == Int(
           @loses(trio)
@@ -81,8 +86,19 @@ pub fn Overlay.losses_with(self, subject: Size, is_present: [Bool]) -> List<Trio
         )
       }
 
-      if right == subject or not is_present[right] { continue }
-      if @loss_among(subject, sights[left], sights[right]) is some(loss) { losses.push(loss) }
+      // Nothing is said of three different children of one node, which is most of a card sort.
+      if apart.end <= right < together.end and not near_subject.covers(right) {
+        right = if right < near_subject.start { near_subject.start } else { together.end }
+        continue
+      }
+
+      if right != subject
+          and is_present[right]
+          and @loss_among(subject, sights[left], sights[right]) is some(loss) {
+        losses.push(loss)
+      }
+
+      right += 1
     }
   }
 

@@ -152,7 +152,14 @@ fn Sieve.offer_in_pieces(edit self, outline: Outline) {
     _ = waiting.swap_remove(next)
     var triples = List<Constraint>()
     present = outline.restricted(item => not waiting.has(item))
-    present.each_triple_with(next, triple => triples.push(:triple(triple)))
+
+    // They only have to be listed from the first that needs a search.
+    present.each_triple_with(next, triple => {
+      if not triples.is_empty() or not @settle_without_search(triple) {
+        triples.push(:triple(triple))
+      }
+    })
+
     @offer_all(triples, 1)
   }
 }
