@@ -10,6 +10,9 @@ pub data Opinion { content: Content, author: Text = "", trust: Int = 0 }
 
 // Someone organized some of the items into this tree.
 pub fn Opinion.tree(take tree: Tree, author: Str = "", trust: Int = 0) -> Opinion {
+  claim result.author == author and result.trust == trust
+  claim result.content is :tree(kept) and identical(kept, old tree)
+
   Opinion { content: :tree(tree), author, trust }
 }
 
@@ -21,6 +24,14 @@ pub fn Opinion.answer(
   author: Str = "",
   trust: Int = 0,
 ) -> Opinion fails RepeatedItem {
+  claim fails == (first == second or first == odd or second == odd)
+  claim if succeeds { result.author == author and result.trust == trust }
+  claim if succeeds {
+    every statement: Statement {
+      result.makes(statement) == statement.says(first, second, odd)
+    }
+  }
+
   Opinion { content: :answer(Statement(first, second, odd)), author, trust }
 }
 

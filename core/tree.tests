@@ -82,3 +82,28 @@ test "a tree doesn't honor one with another item or another group" {
   partial = each("(a, z)", "((a, c), b)", "((a, c), d, b)", "((a, b, c, d), e)")
   expect not Tree.parse("(((a, b), c), (d, e))").honors(Tree.parse(partial))
 }
+
+test "trees are only equal if they have the same groups in the same order" {
+  expect Tree.parse("((a, b), c)") != Tree.parse(each("(a, b, c)", "(a, (b, c))", "((b, a), c)"))
+}
+
+fn walked(branch: Branch) -> Text {
+  children = branch.children()
+  if children.is_empty() { branch.items()[0] } else { "({children.map(walked).join(", ")})" }
+}
+
+// Each step adds an item, and then may group the last few trees.
+test "a tree that's made in code is written, walked and read as it was made" (steps: List<u8>) {
+  var trees = List<Tree>(), texts = List<Text>()
+  for item, step in steps {
+    trees.push(Tree.leaf("{item}"))
+    texts.push("{item}")
+    from = max(trees.size - step % 4, 0)
+    if trees.size - from < 2 { continue }
+    tree = Tree.group(trees.split_off(from))
+    text = "({texts.split_off(from).join(", ")})"
+    expect "{tree}" == text and tree.root().map(walked) == text and Tree.parse(text) == tree
+    trees.push(tree)
+    texts.push(text)
+  }
+}

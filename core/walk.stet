@@ -50,6 +50,10 @@ pub fn Branch.children(self) -> List<Branch> {
       == (sets_apart(@items(), statement) or any child in result { child.leads_to(statement) })
   }
 
+  // A group's text lists them.
+  claim result.is_empty()
+    or @written() == "(" + result.map(child => child.written()).join(", ") + ")"
+
   children = @tree.shape.children(@node).map(node => Branch { tree: @tree, node })
   proof if not children.is_empty() { children_add_up(self, children, children.size) }
   children

@@ -69,6 +69,20 @@ test "hundreds of answers of mixed trust lose just what they must" {
   check_study(study, edit rng)
 }
 
+// `stet test --for 5m` tries new seeds.
+test "any mix of trees and answers loses just what it must" (seed: u64, is_card_sort: Bool) {
+  var rng = random.new(seed)
+  (items, people) = (20 + rng.below(10), 2 + rng.below(6))
+  var study = if is_card_sort {
+    Study.of_card_sorts(items, people, edit rng)
+  } else {
+    Study.of_overlapping_trees(items, people, edit rng)
+  }
+
+  study.add_guesses(40, edit rng)
+  check_study(study, edit rng)
+}
+
 test "the judge sees a statement that was given up for nothing, or for a weaker one" {
   var rng = random.new(1), study = Study { item_count: 3 }
   study.add_guesses(2, edit rng)

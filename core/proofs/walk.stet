@@ -67,6 +67,9 @@ proof fn children_add_up(parent: Branch, children: [Branch], count: Int) {
   claim children[..count].flat_map(child => child.tree.items_under(child.node))
     == tree.items[start..end]
 
+  claim children[..count].map(child => child.written()).join(", ")
+    == tree.list_of(parent.node, count)
+
   decreases count
 
   if count > 1 { children_add_up(parent, children, count - 1) }
