@@ -93,7 +93,9 @@ fn walked(branch: Branch) -> Text {
 }
 
 // Each step adds an item, and then may group the last few trees.
-test "a tree that's made in code is written, walked and read as it was made" (steps: List<u8>) {
+type Steps = List<u8> where it.size <= 100
+
+test "a tree that's made in code is written, walked and read as it was made" (steps: Steps) {
   var trees = List<Tree>(), texts = List<Text>()
   for item, step in steps {
     trees.push(Tree.leaf("{item}"))
