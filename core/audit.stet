@@ -22,10 +22,6 @@ pub fn is_exact(
   }
 
   for at, opinion in opinions {
-    invariant every done in 0..at {
-      has_losses(dropped.triples, dropped.names, done, opinions[done], tree)
-    }
-
     report = Report {
       opinion: at,
       triples: dropped.run_of(at, opinions) else return false,

@@ -105,6 +105,8 @@ pub fn Cut.of(ties: [Triple], layout: Layout, span: Node, left: Size, right: Siz
   }
 
   if ties.any(tie => cut.side_of(tie.odd, layout) == :outside) { return none }
+
+  // Each side is one of the sets.
   prove cut.is_tied_by(ties, layout)
   prove every triple: Triple {
     every rival: Rival {

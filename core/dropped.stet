@@ -22,13 +22,7 @@ pub fn dropped_of(take triples: List<Triple>, names: [Text], opinions: [Opinion]
   claim result.authors == opinions.map(opinion => opinion.author)
 
   var count_by_opinion = List.filled(opinions.size, Size(0))
-  for done, triple in triples {
-    invariant every at, count in count_by_opinion {
-      count == triples[..done].count(earlier => earlier.opinion == at)
-    }
-
-    count_by_opinion[triple.opinion] += 1
-  }
+  for triple in triples { count_by_opinion[triple.opinion] += 1 }
 
   Dropped { count_by_opinion, triples, names, authors: opinions.map(opinion => opinion.author) }
 }
@@ -92,7 +86,6 @@ internal fn Dropped.run_of(self, opinion: Size, opinions: [Opinion]) -> [Triple]
   prove every statement: Statement {
     tally(@triples, @names, opinion, statement) == tally(run, @names, opinion, statement)
   } by {
-    prove @triples == @triples[..start] + run + @triples[start + count..]
     run_has_them_all(@triples[..start], run, @triples[start + count..], @names, opinion, statement)
   }
 
@@ -113,8 +106,4 @@ proof fn run_has_them_all(
     == tally(run, names, opinion, statement)
 
   prove run.count(triple => triple.opinion == opinion) == run.size
-  prove ahead.count(triple => triple.opinion == opinion) == 0
-  prove behind.count(triple => triple.opinion == opinion) == 0
-  prove tally(ahead, names, opinion, statement) == 0
-  prove tally(behind, names, opinion, statement) == 0
 }

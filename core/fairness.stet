@@ -64,8 +64,6 @@ fn is_in_rank_order(triples: [Triple], opinions: [Opinion]) -> Bool {
   claim if result { are_ranked(triples, opinions) }
 
   for at, triple in triples {
-    invariant are_ranked(triples[..at], opinions)
-
     if at > 0 and not ranks_no_lower(opinions, triples[at - 1], triple) { return false }
   }
 

@@ -66,7 +66,6 @@ fn Account.cut(
   }
 
   for at, tie in ties {
-    invariant every other, since in old @premises { @premises.get(other) == since }
     invariant every done in ties[..at] { @premises.has(done) }
 
     @add_premise(tie)

@@ -60,6 +60,7 @@ pub fn Overlay.losses_with(self, subject: Size, is_present: [Bool]) -> List<Trio
   sights = List.filled_by(@places.size, leaf => @sight(subject, leaf))
   var losses = List<Trio>()
   for left in 0..sights.size {
+    // A statement is met just once, at the pair of leaves that it has beside the subject.
     invariant every trio: Trio {
       losses.count_of(trio) == Int(
         @loses(trio)

@@ -17,19 +17,10 @@ proof fn walk_agrees(tree: Tree, statement: Statement) {
         tree.walk_finds(tree.shape.nodes.size - 1, statement)
       }
     } by {
-      items_follow_positions(tree, at)
       found_from_root(tree, at, statement)
     }
   } else if tree.items.has(statement.odd) {
     never_found(tree, tree.shape.nodes.size - 1, statement)
-  }
-}
-
-proof fn items_follow_positions(tree: Tree, node: Size) {
-  require node < tree.shape.nodes.size
-  claim every item: Text {
-    tree.items_under(node).has(item)
-      == (tree.positions.get(item) is some(at) and tree.shape.nodes[node].covers(at))
   }
 }
 
@@ -48,7 +39,6 @@ proof fn never_found(tree: Tree, node: Size, statement: Statement) {
   claim not tree.walk_finds(node, statement)
   decreases node
 
-  items_follow_positions(tree, node)
   prove every child in tree.shape.families[node] { not tree.walk_finds(child, statement) } by {
     never_found(tree, child, statement)
   }

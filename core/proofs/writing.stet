@@ -50,7 +50,6 @@ proof fn text_is_root(tree: Tree) {
   claim tree.text_of_first(tree.items.size) == tree.text_of(tree.shape.nodes.size - 1)
 
   node_is_in_text(tree, tree.shape.nodes.size - 1)
-  prove opened(tree.shape.nodes, 0, tree.items.size) == 0
 }
 
 proof fn node_is_in_text(tree: Tree, node: Size) {
