@@ -20,5 +20,6 @@
 - A result has only the groups that the statements force at each division. Other trees may satisfy them too.
 - Trust isn't a vote: any number of equally or less trusted later opinions can't outweigh one. So the number of dropped statements needn't be the least possible.
 - A partial tree loses single statements, and never an item. A statement that two opinions make is dropped once for each.
+- Dropped statements are listed from the most trusted opinion down, and with equal trust the earlier opinion comes first.
 - A tangle is one conflict, even if there are several. It's trimmed, but needn't be the smallest.
 - In a tree's text, spaces around a bare name are ignored, and a final semicolon is optional. Newick's branch lengths, group names and comments are refused.

@@ -44,34 +44,39 @@ A *statement* says that two items are closer to each other than to a third. A tr
 | `tree.satisfies(Statement(a, b, odd))`, `.honors(partial)`, `.statements()` | Ask what a tree says. |
 
 ## What's proved
-The search isn't proved. Instead its answer is **checked on every call,** so a bug in it would cause a panic. It's proved that whatever passes those checks keeps these rules:
+The search isn't proved. Instead its answer is **checked on every call,** along with its reason for each statement that it drops, so a bug in it would cause a panic. It's proved that whatever passes those checks keeps these rules:
 - The tree from `build` satisfies every statement of every opinion.
 - The tree from either call has each item that was mentioned exactly once, and no others.
 - `build` only fails when no tree could satisfy all the statements. The ones that it cites were made by the opinions that it names, and are enough to rule out every tree.
-- When conflicts are dropped, an opinion whose `count_by_opinion` is 0 has all of its statements satisfied.
+- A statement is only given up if no tree satisfies it together with what's kept of its own opinion, of more trusted ones, and of equally trusted earlier ones. So an opinion loses nothing if one tree satisfies all the opinions that are at least as trusted as it is.
+- The dropped list has each statement that the tree breaks, once for each opinion that made it and with that opinion's author, and nothing else. `count`, `get` and `count_by_opinion` agree with the list, and every opinion has a count.
 
-It's also proved that no two groups of a tree partly overlap, and that `satisfies` is right.
+These are proved of every tree, so those rules are about the tree that you see:
+- No two groups partly overlap, and `satisfies` is right.
+- The root has every item. A group has at least two children, which divide its items among them in order.
+- A tree satisfies a statement just when it has the odd one, and a walk from `root` by `children` finds a group that has the pair without it.
+- A tree's text shows the groups that a walk finds, each as a list of its children in parentheses.
 
 ## What's only tested
-These are tested against a search of all trees of six items. The first two are also tested on larger collections, with `build` as the judge.
-- A statement is only dropped if it conflicts with kept statements that are at least as trusted.
-- The dropped statements are exactly those that the tree doesn't satisfy.
-- The search finishes and passes its checks, and `build` makes no group that it could leave out.
-- `statements` lists them all, `honors` accepts just what it should, and walking a tree gives its groups.
+The proofs are about calls that return, so it's only tested that the search finishes and passes its checks, and that reading its result doesn't panic. Those tests also judge the results again:
+- On six items, against a search of all trees. That also tests that `build` makes no group that it could leave out.
+- With mixed trusts, against a plain model, on card sorts of 60 to 300 items, overlapping trees of 50 to 200, and 500 answers. The whole dropped list is compared, and the trust rule is tried on up to five of each opinion's losses.
 
-Making, reading and writing trees are tested by examples and round trips.
+Examples and generated trees test that:
+- `Tree.parse`, `Tree.leaf` and `Tree.group` make the tree that you meant, and any name reads back as it was written.
+- `statements` lists them all, and `honors` accepts just what it should.
 
 ## Speed
-`build` takes time in proportion to the size of the opinions times the depth of the result. Dropping repeats that search for some conflicts, so it's slow when over a thousand items are widely disputed. These times are from bench/main.stet, on one core.
+`build` takes time in proportion to the size of the opinions times the depth of the result. Dropping repeats that search for some conflicts, so it's slow when over a thousand items are widely disputed. These times are from bench/main.stet, on one core of a machine whose speed varies by half, and include the checks.
 
 | Opinions | Items | `build` | Dropping conflicts |
 |-|-:|-:|-:|
-| Three copies of one tree | 1,000,000 | 2.3 s | 2.4 s |
-| One tree, as deep as it can be | 10,000 | 0.4 s | 0.4 s |
-| A tree, and an answer that contradicts it | 10,000 | 1 ms | 2.2 s |
-| Two unrelated trees | 1,000 | 1 ms | 5 s |
-| 250,000 answers, five of them random | 5,000 | 25 ms | 0.1 s |
-| 50,000 answers, a fifth of them random | 1,000 | 4 ms | 2.6 s |
-| 150,000 answers, a fifth of them random | 3,000 | 16 ms | 50 s |
-| 20 people's piles, with 5% misplaced | 300 | 1 ms | 2.2 s |
+| Three copies of one tree | 1,000,000 | 2.8 s | 2.8 s |
+| One tree, as deep as it can be | 10,000 | 1 s | 1.2 s |
+| A tree, and an answer that contradicts it | 10,000 | 1 ms | 2.3 s |
+| Two unrelated trees | 1,000 | 1 ms | 10 s |
+| 250,000 answers, five of them random | 5,000 | 40 ms | 0.2 s |
+| 50,000 answers, a fifth of them random | 1,000 | 5 ms | 5.6 s |
+| 150,000 answers, a fifth of them random | 3,000 | 18 ms | 106 s |
+| 20 people's piles, with 5% misplaced | 300 | 1 ms | 3.6 s |
 | 20 people's piles, with 5% misplaced | 1,000 | not timed | over 90 s |
