@@ -1,42 +1,66 @@
 import ./dropped { dropped_of }
 
-// The items a, b, c and d are numbered in that order, and "abc1" is opinion 1's statement that a
-// and b are closer to each other than to c.
-fn passes(tree: Str, report: Str, disputed: Str) -> Bool {
+type Name = a | b | c | d
+
+// A statement that the report says an opinion lost.
+fn lost(first: Name, second: Name, odd: Name, opinion: u32 = 0) -> Triple {
+  Triple { first: Item(Int(first)), second: Item(Int(second)), odd: Item(Int(odd)), opinion }
+}
+
+fn passes(tree: Str, triples: List<Triple>, disputed: List<Name>) -> Bool {
   opinions = [Opinion.tree(Tree.parse("((a, b), (c, d))")), Opinion.answer("a", "c", odd: "d")]
   problem = Problem.of(opinions)
-  triples = report.words().map(word => Triple {
-    first: word[0] - 'a',
-    second: word[1] - 'a',
-    odd: word[2] - 'a',
-    opinion: word[3] - '0',
-  })
-
-  disputed_by_opinion = Map.of_pairs([(Size(0), disputed.bytes.map(letter => Item(letter - 'a')))])
+  disputed_by_opinion = Map.of_pairs([(Size(0), disputed.map(name => Item(Int(name))))])
   dropped = dropped_of(triples, problem.names, opinions)
   is_exact(dropped, Tree.parse(tree), opinions, problem, disputed_by_opinion)
 }
 
 test "a true report passes" {
-  expect passes("((a, b), (c, d))", "acd1", disputed: "")
-  expect passes("(((a, b), c), d)", "cda0 dcb0", disputed: each("c", "d", "abcd"))
-  expect passes("(a, b, c, d)", "abd0 abc0 cda0 cdb0 acd1", disputed: "ac")
+  expect passes("((a, b), (c, d))", [lost(:a, :c, :d, opinion: 1)], disputed: [])
+  expect passes(
+    "(((a, b), c), d)",
+    [lost(:c, :d, :a), lost(:d, :c, :b)],
+    disputed: each([:c], [:d], [:a, :b, :c, :d]),
+  )
+  expect passes(
+    "(a, b, c, d)",
+    [
+      lost(:a, :b, :d),
+      lost(:a, :b, :c),
+      lost(:c, :d, :a),
+      lost(:c, :d, :b),
+      lost(:a, :c, :d, opinion: 1),
+    ],
+    disputed: [:a, :c],
+  )
 }
 
 test "a report can't leave out a broken statement" {
-  expect not passes("((a, b), (c, d))", "", disputed: "")
-  expect not passes("(((a, b), c), d)", each("", "cda0", "cdb0"), disputed: each("", "a", "c"))
+  expect not passes("((a, b), (c, d))", [], disputed: [])
+  expect not passes(
+    "(((a, b), c), d)",
+    each([], [lost(:c, :d, :a)], [lost(:c, :d, :b)]),
+    disputed: each([], [:a], [:c]),
+  )
 }
 
 test "a report can't list a statement that holds, wasn't made or is listed already" {
-  report = each(
-    "abc0 cda0 cdb0",
-    "cda0 cdb0 acd1",
-    "cda0 cdb0 adb0",
-    "cda0 cdb1",
-    "cda0 cda0",
-    "cda0 cdb0 cda0 cdb0",
+  report: List<Triple> = each(
+    [lost(:a, :b, :c), lost(:c, :d, :a), lost(:c, :d, :b)],
+    [lost(:c, :d, :a), lost(:c, :d, :b), lost(:a, :c, :d, opinion: 1)],
+    [lost(:c, :d, :a), lost(:c, :d, :b), lost(:a, :d, :b)],
+    [lost(:c, :d, :a), lost(:c, :d, :b, opinion: 1)],
+    [lost(:c, :d, :a), lost(:c, :d, :a)],
+    [lost(:c, :d, :a), lost(:c, :d, :b), lost(:c, :d, :a), lost(:c, :d, :b)],
   )
-  expect not passes("(((a, b), c), d)", report, disputed: each("c", "cc"))
-  expect not passes("((a, b), (c, d))", each("adc1", "acd1 acd1", "acd0"), disputed: "")
+  expect not passes("(((a, b), c), d)", report, disputed: each([:c], [:c, :c]))
+  expect not passes(
+    "((a, b), (c, d))",
+    each(
+      [lost(:a, :d, :c, opinion: 1)],
+      [lost(:a, :c, :d, opinion: 1), lost(:a, :c, :d, opinion: 1)],
+      [lost(:a, :c, :d)],
+    ),
+    disputed: [],
+  )
 }

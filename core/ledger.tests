@@ -1,42 +1,39 @@
-import ./constraint { Constraint }
+import ./constraint { Constraint, Item }
 import ./divide { Group, divide }
 
-// "120" says that the items 1 and 2 are closer to each other than to 0.
-fn triple_of(word: Str) -> Triple {
-  Triple { first: word[0] - '0', second: word[1] - '0', odd: word[2] - '0', opinion: 0 }
+fn triple(first: Item, second: Item, odd: Item) -> Triple {
+  Triple { first, second, odd, opinion: 0 }
 }
 
-fn division_of(kept: Str) -> Division {
-  divide(
-    Group.of(5, kept.words().map(word => Constraint.triple(triple_of(word)))),
-    with_links: true,
-  )
+fn division_of(kept: [(Item, Item, Item)]) -> Division {
+  constraints = kept.map(((first, second, odd)) => Constraint.triple(triple(first, second, odd)))
+  divide(Group.of(5, constraints), with_links: true)
 }
 
 test "a fork only rules out what would tie its children together, apart from one of its items" {
-  var ledger = Ledger(division_of("012 023"))  // (((0, 1), 2), 3, 4)
-  expect ledger.accepts(triple_of(each("021", "210")), :fork(4))
-  expect not ledger.accepts(triple_of(each("012", "023", "031")), :fork(4))
-  expect ledger.account.premises.keys() == [triple_of("012")]
+  var ledger = Ledger(division_of([(0, 1, 2), (0, 2, 3)]))  // (((0, 1), 2), 3, 4)
+  expect ledger.accepts(each(triple(0, 2, 1), triple(2, 1, 0)), :fork(4))
+  expect not ledger.accepts(each(triple(0, 1, 2), triple(0, 2, 3), triple(0, 3, 1)), :fork(4))
+  expect ledger.account.premises.keys() == [triple(0, 1, 2)]
 }
 
 test "a node with three children is no reason" {
-  var ledger = Ledger(division_of("012 023"))
-  expect not ledger.accepts(triple_of("034"), :fork(7))
+  var ledger = Ledger(division_of([(0, 1, 2), (0, 2, 3)]))
+  expect not ledger.accepts(triple(0, 3, 4), :fork(7))
 }
 
 test "a group that nothing ties is no reason, though the last division's was" {
-  var division = division_of("012 023"), ledger = Ledger(division)
-  ledger.give_up(triple_of("021"), :fork(4))
+  var division = division_of([(0, 1, 2), (0, 2, 3)]), ledger = Ledger(division)
+  ledger.give_up(triple(0, 2, 1), :fork(4))
   division.links[1] = none
   ledger.move_to(division)
-  expect not ledger.accepts(triple_of("021"), :fork(4))
+  expect not ledger.accepts(triple(0, 2, 1), :fork(4))
 }
 
 test "a split is a reason once a conflict has shown it" {
-  var ledger = Ledger(division_of("012"))
-  expect not ledger.accepts(triple_of("120"), :split)
-  _ = division_of("012 021") catch stuck { ledger.learn(stuck, triple_of("021")) }
-  expect ledger.accepts(triple_of("120"), :split)
-  expect not ledger.accepts(triple_of(each("123", "102")), :split)
+  var ledger = Ledger(division_of([(0, 1, 2)]))
+  expect not ledger.accepts(triple(1, 2, 0), :split)
+  _ = division_of([(0, 1, 2), (0, 2, 1)]) catch stuck { ledger.learn(stuck, triple(0, 2, 1)) }
+  expect ledger.accepts(triple(1, 2, 0), :split)
+  expect not ledger.accepts(each(triple(1, 2, 3), triple(1, 0, 2)), :split)
 }
