@@ -79,6 +79,7 @@ fn Report.is_exact_for_answer(self, answer: Statement, tree: Tree) -> Bool {
   }
 
   [triple] = @triples else return false
+  if [triple.first, triple.second, triple.odd].any(item => item >= @names.size) { return false }
   triple.opinion == @opinion
     and triple.citation(@names, "").statement == answer
     and not tree.satisfies(answer)

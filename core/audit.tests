@@ -64,3 +64,8 @@ test "a report can't list a statement that holds, wasn't made or is listed alrea
     disputed: [],
   )
 }
+
+test "a report can't name an item that doesn't exist" {
+  unknown = Triple { ..lost(:a, :c, :d, opinion: 1), odd: 4 }
+  expect not passes("((a, b), (c, d))", [unknown], disputed: [])
+}
