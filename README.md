@@ -62,6 +62,8 @@ The proofs are about calls that return, so it's only tested that the search fini
 - On six items, against a search of all trees. That also tests that `build` makes no group that it could leave out.
 - With mixed trusts, against a plain model, on card sorts of 60 to 300 items, overlapping trees of 50 to 200, and 500 answers. The whole dropped list is compared, and the trust rule is tried on up to five of each opinion's losses.
 
+The order of the dropped list is tested, and checked on every call, but has no claim.
+
 Examples and generated trees test that:
 - `Tree.parse`, `Tree.leaf` and `Tree.group` make the tree that you meant, and any name reads back as it was written.
 - `statements` lists them all, and `honors` accepts just what it should.
