@@ -88,4 +88,26 @@ test "a tree that loses one statement still outranks weaker answers with its oth
   expect compromise.dropped.count_by_opinion == [0, 1, 1]
 }
 
+fn trusted_losses(opinions: [Opinion]) -> Set<Statement> {
+  dropped = build_dropping_conflicts(opinions).dropped.list()
+  Set.of(dropped.filter(lost => opinions[lost.opinion].trust > 0).map(lost => lost.statement))
+}
+
+test "a weaker answer that comes first doesn't choose what a tree loses" {
+  trusted = [answer("bdc", 2), answer("bda", 2), partial("((c, b), (d, a))", 1)]
+  expect trusted_losses([answer("abc")] + trusted) == trusted_losses(trusted)
+}
+
+test "a weaker answer that comes last doesn't choose what a tree loses" {
+  answers = ["bed", "ced", "abd", "cfa", "bfe"].map(letters => answer(letters, 2))
+  trusted = answers + [partial("((f, a), (b, e))", 1)]
+  expect trusted_losses(trusted + [answer("deb")]) == trusted_losses(trusted)
+}
+
+test "an item that nobody has placed doesn't choose what a tree loses" {
+  answers = ["adb", "deb", "bea", "bea", "ace", "acb", "acb"].map(letters => answer(letters, 2))
+  trusted = answers + [partial("((e, (d, a)), (c, b))", 1)]
+  expect trusted_losses(trusted + [partial("z")]) == trusted_losses(trusted + [partial("")])
+}
+
 expect build_dropping_conflicts([]).tree.items.is_empty()
