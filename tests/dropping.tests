@@ -86,3 +86,57 @@ test "the same holds of larger collections" {
   reported = compromise.dropped.list().map(citation => (Int(citation.opinion), citation.statement))
   expect reported.size == broken.size and Set.of(reported) == broken
 }
+
+// What each opinion loses, in the order that it's listed.
+fn losses_of(opinions: [Opinion]) -> List<List<Statement>> {
+  var losses = List.filled(opinions.size, List<Statement>())
+  for lost in build_dropping_conflicts(opinions).dropped.list() {
+    losses[lost.opinion].push(lost.statement)
+  }
+
+  losses
+}
+
+// Answers and trees, from the most trusted down. The weaker ones know of more items.
+fn ranked_opinions(edit rng: random.Rng) -> List<Opinion> {
+  var names = List.filled_by(4 + rng.below(9), item => "{item}"), trust = 0
+  List.filled_by(3 + rng.below(25), _ => {
+    if rng.below(8) == 0 { names.push("{names.size}") }
+    rng.shuffle(edit names)
+    trust -= rng.below(2)
+    if rng.below(6) > 0 {
+      return Opinion.answer(names[0], names[1], names[2], trust: trust)
+    }
+
+    Opinion.tree(random_tree(names[rng.below(4)..], edit rng), trust: trust)
+  })
+}
+
+test "an opinion loses the same statements, whatever ranks below it" (seed: u64) {
+  var rng = random.new(seed)
+  for _ in 0..10 {
+    ranked = ranked_opinions(edit rng)
+    alone = losses_of(ranked[..1 + rng.below(ranked.size)])
+
+    // The levels of trust are passed in any order, which leaves every rank as it is.
+    places = List.filled_by(ranked.size + 1, _ => rng.below(100))
+    ranks = List.filled_by(ranked.size, rank => rank).sorted_by(rank => places[-ranked[rank].trust])
+    for at, losses in losses_of(ranks.map(rank => ranked[rank])) {
+      if ranks[at] < alone.size { expect losses == alone[ranks[at]] }
+    }
+  }
+}
+
+test "branches are in the order that their items were first mentioned" (seed: u64) {
+  var rng = random.new(seed), opinions = ranked_opinions(edit rng)
+  rng.shuffle(edit opinions)
+  mentions = opinions.flat_map(opinion => opinion.items())
+  tree = build_dropping_conflicts(opinions).tree
+  var waiting = List.filled(1, tree.root() else panic("it has items"))
+  while waiting.pop() is some(branch) {
+    children = branch.children()
+    firsts = children.filter_map(child => mentions.find_where(item => child.items().has(item)))
+    expect firsts.is_sorted()
+    waiting.append(children)
+  }
+}
