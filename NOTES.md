@@ -11,6 +11,7 @@
 4. A failure blames only statements that were really made, and those alone are enough to rule out every tree.
 5. When I ask to drop conflicts, a statement is only given up if it can't hold together with kept statements that are at least as trusted.
 6. Nothing is given up silently: the dropped statements are exactly those that the tree doesn't satisfy.
+7. Adding, changing or removing an opinion never changes what a more trusted one loses, or an equally trusted earlier one.
 
 ## Other rules
 - Items are compared byte for byte, so `Cat` and `cat` are two items. Any text is a name, even an empty one.

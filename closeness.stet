@@ -105,11 +105,11 @@ pub fn build_dropping_conflicts(opinions: [Opinion]) -> Compromise {
     if result.dropped.count_by_opinion.get(at) == 0 { opinion.holds_in(result.tree) }
   }
 
-  problem = Problem.of(opinions)
   var ranking = List.filled_by(opinions.size, index => index)
   ranking.sort_with((a, b) => opinions[a].trust > opinions[b].trust)
+  problem = Problem.in_order(opinions, ranking)
   Selection { ledger, disputed_by_opinion } =
-    sift(problem.names.size, ranking.map(index => problem.constraints[index]))
+    sift(ranking.map(index => problem.constraints[index]), problem.items_as_mentioned())
 
   tree = checked_tree(ledger.division, problem.names, opinions)
   account = ledger.into_account()

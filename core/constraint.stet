@@ -19,21 +19,45 @@ pub data Leaf { item: Item, height: u32 }
 
 pub type Constraint = triple(Triple) | outline(Outline)
 
-// Items are numbered in the order that they're first mentioned. Each opinion has one constraint.
+pub fn Constraint.each_item(self, visit: fn(Item)) {
+  match self {
+    :triple(triple) => for item in [triple.first, triple.second, triple.odd] { visit(item) }
+    :outline(outline) => for leaf in outline.leaves { visit(leaf.item) }
+  }
+}
+
+// Each opinion has one constraint, at its own index.
 pub data Problem { names: List<Text>, constraints: List<Constraint> }
 
 pub fn Problem.of(opinions: [Opinion]) -> Problem {
-  var numbers = Map<Text, Item>(), constraints = List<Constraint>()
-  for index, opinion in opinions {
+  Problem.in_order(opinions, List.filled_by(opinions.size, index => index))
+}
+
+// Numbers the items as they're first met, when the opinions are read in this order.
+pub fn Problem.in_order(opinions: [Opinion], order: [Int]) -> Problem {
+  var numbers = Map<Text, Item>()
+  var constraints =
+    List.filled(opinions.size, Constraint.outline(Outline { leaves: [], opinion: 0 }))
+  for index in order {
+    opinion = opinions[index]
     items = opinion.items().map(name => numbers.get_or_insert(name, Item(numbers.size)))
-    constraints.push(match opinion.content {
+    constraints[index] = match opinion.content {
       :tree(tree) => :outline(Outline.of(tree, items, u32(index)))
       :answer(_) =>
         :triple(Triple { first: items[0], second: items[1], odd: items[2], opinion: u32(index) })
-    })
+    }
   }
 
   Problem { names: numbers.keys(), constraints }
+}
+
+pub fn Problem.items_as_mentioned(self) -> List<Item> {
+  var items = Set<Item>()
+  for constraint in @constraints {
+    constraint.each_item(item => { items.add(item) })
+  }
+
+  items.keys()
 }
 
 pub fn Triple.partner_of(self, item: Item) -> Item {

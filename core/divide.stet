@@ -7,7 +7,8 @@ import graph { UnionFind }
 import ./constraint { Constraint, Item, Outline, Triple }
 import ./shape { Shape }
 
-// Some items in rising order, and all that's been said about those items alone.
+// Some items, and all that's been said about those items alone. Its parts come in the order of
+// their first items.
 pub data Group { items: List<Item> = [], triples: List<Triple> = [], outlines: List<Outline> = [] }
 
 // A tree of numbered items, which are listed from left to right.

@@ -1,11 +1,16 @@
 // Chooses which statements to give up. They're taken from the most trusted down, and each is kept
 // unless it conflicts with those that have been kept already. The rest of this file is about
 // getting that answer without a search for each statement.
+//
+// Which statements a tree loses depends on the sieve's exact state when that tree is offered. So a
+// less trusted constraint must leave no trace there: not in the items' numbers, in how many items
+// there are, or in where an accepted batch ends.
 
 import graph { UnionFind }
 import ./constraint { Constraint, Item, Outline, Triple }
-import ./divide { Group, Stuck, divide }
+import ./divide { Division, Group, Stuck, divide }
 import ./ledger { Ledger, Reason }
+import ./shape { Shape }
 
 pub data Selection {
   ledger: Ledger,
@@ -13,25 +18,31 @@ pub data Selection {
   disputed_by_opinion: Map<Size, List<Item>>,
 }
 
-// `ranked` has the most trusted constraint first.
-pub fn sift(item_count: Size, ranked: [Constraint]) -> Selection {
-  var sieve = Sieve.new(item_count)
+// `ranked` has the most trusted constraint first, and numbers the items as it meets them. `order`
+// lists them all, and only sets the order of the result's branches.
+pub fn sift(ranked: [Constraint], order: [Item]) -> Selection {
+  var sieve = Sieve.new()
   sieve.offer_all(ranked, ranked.size)
+  sieve.arrange(order)
   Selection { ledger: take sieve.ledger, disputed_by_opinion: take sieve.disputed_by_opinion }
 }
 
 type Sieve {
-  kept: Group,
+  // Its items count up from 0, only as far as the accepted constraints need.
+  kept: Group = Group {},
   // Its division is the one that `divide` gives for what's kept.
   ledger: Ledger,
   disputed_by_opinion: Map<Size, List<Item>> = Map(),
   size_after_thinning: Size = 0,
 }
 
-fn Sieve.new(item_count: Size) -> Sieve {
-  kept = Group.of(item_count, [])
-  division = divide(kept, with_links: true) catch _ { panic("nothing ties the items yet") }
-  Sieve { kept, ledger: Ledger(division) }
+fn Sieve.new() -> Sieve { Sieve { ledger: Ledger(Division { shape: Shape.new() }) } }
+
+// Nothing can be offered after this.
+fn Sieve.arrange(edit self, order: [Item]) {
+  if @kept.items == order { return }
+  @kept.items = order
+  @ledger.move_to(divide(@kept, with_links: true) catch _ { panic("what's kept has no conflict") })
 }
 
 // One search can accept a whole batch. Batches grow while that works, and shrink to find a
@@ -51,7 +62,8 @@ fn Sieve.offer_all(edit self, constraints: [Constraint], first_batch_size: Size)
       continue
     }
 
-    batch_size = batch.size.ceil_div(2)
+    // This is a power of two, so that it doesn't depend on how many constraints are left.
+    batch_size = 1 << ((batch.size - 1) / 2).bit_width()
     if batch.size > 1 { continue }
     at += 1
     match batch[0] {
@@ -73,9 +85,10 @@ type Verdict = implied | fits | impossible(Reason) | unknown
 fn Sieve.verdict(self, triple: Triple) -> Verdict {
   shape = @ledger.division.shape
   positions = @ledger.layout.positions
-  first = positions[triple.first]
-  odd = positions[triple.odd]
-  node = shape.common_ancestor(first, positions[triple.second])
+  first = positions.get(triple.first) else return :unknown
+  second = positions.get(triple.second) else return :unknown
+  odd = positions.get(triple.odd) else return :unknown
+  node = shape.common_ancestor(first, second)
   pair = shape.nodes[node]
   if not pair.covers(odd) {
     return if shape.nodes[shape.common_ancestor(first, odd)].child_count == 2 {
@@ -106,6 +119,10 @@ fn Sieve.try_to_keep(edit self, batch: [Constraint]) -> Stuck? {
   if @kept.triples.size > @size_after_thinning * 5 / 4 { @thin_out() }
   var trial = copy @kept, impossible = List<(Triple, Reason)>()
   for constraint in batch {
+    constraint.each_item(item => {
+      while trial.items.size <= item { trial.items.push(Item(trial.items.size)) }
+    })
+
     match constraint {
       :outline(outline) => trial.outlines.push(outline)
       :triple(triple) => match @verdict(triple) {

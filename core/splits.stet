@@ -21,7 +21,7 @@ fn has_crossing(first: Sides, second: Sides, odd: Sides) -> Bool {
   across & (odd.left | odd.right) != 0
 }
 
-// Each page has 64 splits, as the sides of every item.
+// Each page has 64 splits, as the sides of every item that was known by the last of them.
 pub type Splits { pages: List<List<Sides>> = [], count: Size = 0 }
 
 pub fn Splits.new() -> Splits {
@@ -29,6 +29,8 @@ pub fn Splits.new() -> Splits {
 
   Splits {}
 }
+
+fn sides_of(page: [Sides], item: Size) -> Sides { page.get(item) else Sides {} }
 
 spec fn page_covers(page: [Sides], triple: Triple) -> Bool {
   page.get(triple.first) is some(first)
@@ -48,7 +50,7 @@ pub fn Splits.learn(edit self, cut: Cut, layout: Layout) {
     }
   }
 
-  if @count % 64 == 0 { @pages.push(List.filled(layout.positions.size, Sides {})) }
+  if @count % 64 == 0 { @pages.push([]) }
   last = @pages.size - 1
   @pages[last] = with_cut(@pages[last], u64(1) << (@count % 64), cut, layout)
   @count += 1
@@ -61,17 +63,19 @@ fn with_cut(page: [Sides], bit: u64, cut: Cut, layout: Layout) -> List<Sides> {
     }
   }
 
-  marked =
-    List.filled_by(page.size, item => page[item].with_bit(bit, cut.side_of(Item(item), layout)))
+  marked = List.filled_by(layout.positions.size, item => {
+    sides_of(page, item).with_bit(bit, cut.side_of(Item(item), layout))
+  })
+
   prove every triple: Triple {
     if page_covers(marked, triple) {
       page_covers(page, triple) or cut.is_crossed_by(triple, layout)
     }
   } by {
     bit_adds_one_split(
-      page[triple.first],
-      page[triple.second],
-      page[triple.odd],
+      sides_of(page, triple.first),
+      sides_of(page, triple.second),
+      sides_of(page, triple.odd),
       bit,
       cut.side_of(triple.first, layout),
       cut.side_of(triple.second, layout),
@@ -99,5 +103,11 @@ proof fn bit_adds_one_split(
 pub fn Splits.rule_out(self, triple: Triple) -> Bool {
   claim result == @cover(triple)
 
-  @pages.any(page => has_crossing(page[triple.first], page[triple.second], page[triple.odd]))
+  @pages.any(page => {
+    has_crossing(
+      sides_of(page, triple.first),
+      sides_of(page, triple.second),
+      sides_of(page, triple.odd),
+    )
+  })
 }
