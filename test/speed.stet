@@ -1,21 +1,58 @@
-// Checks that correcting a deep tree doesn't take far longer than correcting a balanced one.
+// Checks that correcting a tree takes about quadratic time, whatever its shape and wherever the
+// answer falls. The yardstick is `build` on a chain of as many items, which is quadratic.
 
-import closeness { Opinion, Tree, build_dropping_conflicts }
+import closeness { Opinion, Statement, Tree, build, build_dropping_conflicts }
 import unix { Process }
 
-const item_count = 3000
-const most_times_slower = 25
+const item_count = 2000
 
-fn balanced(from: Int, to: Int) -> Text {
-  if to - from == 1 { return "{from}" }
-  middle = (from + to) / 2
-
-  // allow(may-not-terminate): each call halves the range.
-  "({balanced(from, middle)}, {balanced(middle, to)})"
+// A limit is in yardsticks, and is several times what's needed. Two of the forms take some
+// fifty searches to correct, where the other chains take ten.
+table Form       | limit: Int {
+  balanced       | 40
+  bushy          | 40
+  piles          | 40
+  left_chain     | 40
+  chain_of_piles | 40
+  right_chain    | 250
+  wide_chain     | 250
 }
 
-fn left_chain() -> Text {
-  "(".repeat(item_count - 1) + "0" + List.filled_by(item_count - 1, at => ", {at + 1})").join("")
+// Returns where a group of this many items is cut into its children.
+fn Form.cuts(self, size: Int) -> List<Int> {
+  match self {
+    :balanced => [size / 2]
+    :bushy => [size / 3, size * 2 / 3]
+    :piles => if size == item_count { [size / 2] } else { List.filled_by(size, at => at) }
+    :left_chain => [size - 1]
+    :right_chain => [1]
+    :wide_chain => [1, size - 1]
+    :chain_of_piles => if size > 3 { [size - 3] } else { [1, 2] }
+  }
+}
+
+fn Form.text(self, from: Int, size: Int) -> Text {
+  if size == 1 { return "{from}" }
+  var children = List<Text>(), start = 0
+  for end in @cuts(size) + [size] {
+    // allow(may-not-terminate): each child is smaller than its group.
+    if end > start { children.push(@text(from + start, end - start)) }
+    start = end
+  }
+
+  "({children.join(", ")})"
+}
+
+// Returns an answer that contradicts what the tree says of three items, if it says anything.
+fn correction(tree: Tree, items: [Int; 3]) -> Opinion? {
+  for turn in 0..3 {
+    names = List.filled_by(3, at => "{items[(turn + at) % 3]}")
+    if tree.satisfies(Statement(names[0], names[1], names[2])) {
+      return Opinion.answer(names[0], names[2], odd: names[1], trust: 1)
+    }
+  }
+
+  none
 }
 
 // Unlike the clock, this leaves out the time that other programs take.
@@ -24,16 +61,29 @@ fn cpu_microseconds() -> Int {
   user
 }
 
-fn time_to_correct(text: Str, correction: Opinion) -> Int {
-  opinions = [correction, Opinion.tree(Tree.parse(text))]
-  start = cpu_microseconds()
-  if build_dropping_conflicts(opinions).dropped.count() == 0 { panic("these should conflict") }
-  cpu_microseconds() - start
-}
-
 fn main() {
-  correction = Opinion.answer("0", "2", odd: "1")
-  usual = time_to_correct(balanced(0, item_count), correction)
-  times_slower = time_to_correct(left_chain(), correction) / usual
-  if times_slower > most_times_slower { panic("a deep tree took {times_slower} times as long") }
+  chain = Tree.parse(Form.left_chain.text(0, item_count))
+  var start = cpu_microseconds()
+  for _ in 0..10 { _ = build([Opinion.tree(copy chain)]) }
+  yardstick = (cpu_microseconds() - start) / 10
+
+  (middle, last) = (item_count / 2, item_count - 1)
+  places = [
+    [0, 1, 4],
+    [middle - 3, middle, middle + 1],
+    [last - 4, last - 1, last],
+    [0, middle, last],
+  ]
+  for form in Form.all {
+    tree = Tree.parse(form.text(0, item_count))
+    for items in places {
+      answer = correction(tree, items) else continue
+      start = cpu_microseconds()
+      _ = build_dropping_conflicts([Opinion.tree(copy tree), answer])
+      times_slower = (cpu_microseconds() - start) / yardstick
+      if times_slower > form.limit {
+        panic("correcting {items} in {form.name} took {times_slower} times the yardstick")
+      }
+    }
+  }
 }
