@@ -7,6 +7,7 @@
 // there are, or in where an accepted batch ends.
 
 import graph { UnionFind }
+import ./ancestry { Ancestry }
 import ./constraint { Constraint, Item, Outline, Triple }
 import ./divide { Division, Group, Stuck, divide }
 import ./ledger { Ledger, Reason }
@@ -32,11 +33,16 @@ type Sieve {
   kept: Group = Group {},
   // Its division is the one that `divide` gives for what's kept.
   ledger: Ledger,
+  // This is for that division's shape.
+  ancestry: Ancestry,
   disputed_by_opinion: Map<Size, List<Item>> = Map(),
   size_after_thinning: Size = 0,
 }
 
-fn Sieve.new() -> Sieve { Sieve { ledger: Ledger(Division { shape: Shape.new() }) } }
+fn Sieve.new() -> Sieve {
+  shape = Shape.new()
+  Sieve { ancestry: Ancestry(shape), ledger: Ledger(Division { shape }) }
+}
 
 // Nothing can be offered after this.
 fn Sieve.arrange(edit self, order: [Item]) {
@@ -88,10 +94,10 @@ fn Sieve.verdict(self, triple: Triple) -> Verdict {
   first = positions.get(triple.first) else return :unknown
   second = positions.get(triple.second) else return :unknown
   odd = positions.get(triple.odd) else return :unknown
-  node = shape.common_ancestor(first, second)
+  node = @ancestry.common_ancestor(first, second)
   pair = shape.nodes[node]
   if not pair.covers(odd) {
-    return if shape.nodes[shape.common_ancestor(first, odd)].child_count == 2 {
+    return if shape.nodes[@ancestry.common_ancestor(first, odd)].child_count == 2 {
       :implied
     } else {
       :fits
@@ -137,6 +143,7 @@ fn Sieve.try_to_keep(edit self, batch: [Constraint]) -> Stuck? {
 
   // These were ruled out by the old division, which owes nothing to the rest of the batch.
   for (triple, reason) in impossible { @ledger.give_up(triple, reason) }
+  @ancestry = Ancestry(division.shape)
   @ledger.move_to(division)
   @kept = trial
   none
