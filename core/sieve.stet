@@ -25,7 +25,8 @@ pub fn sift(ranked: [Constraint], order: [Item]) -> Selection {
   var sieve = Sieve.new()
   sieve.offer_all(ranked, ranked.size)
   sieve.arrange(order)
-  Selection { ledger: take sieve.ledger, disputed_by_opinion: take sieve.disputed_by_opinion }
+  disputed = sieve.disputed_by_opinion.map((opinion, items) => (opinion, items.keys()))
+  Selection { ledger: take sieve.ledger, disputed_by_opinion: Map.of_pairs(disputed) }
 }
 
 type Sieve {
@@ -35,7 +36,7 @@ type Sieve {
   ledger: Ledger,
   // This is for that division's shape.
   ancestry: Ancestry,
-  disputed_by_opinion: Map<Size, List<Item>> = Map(),
+  disputed_by_opinion: Map<Size, Set<Item>> = Map(),
   size_after_thinning: Size = 0,
 }
 
@@ -122,8 +123,12 @@ fn Sieve.settle_without_search(edit self, triple: Triple) -> Bool {
 // Drops what's plainly impossible and keeps the rest, or else takes none of it and says what's
 // stuck.
 fn Sieve.try_to_keep(edit self, batch: [Constraint]) -> Stuck? {
-  if @kept.triples.size > @size_after_thinning * 5 / 4 { @thin_out() }
-  var trial = copy @kept, impossible = List<(Triple, Reason)>()
+  if @kept.triples.size > @size_after_thinning * 5 / 4 {
+    @kept.triples = @thinned(replace(edit @kept.triples, []))
+    @size_after_thinning = @kept.triples.size
+  }
+
+  var trial = copy @kept, added = List<Triple>(), impossible = List<(Triple, Reason)>()
   for constraint in batch {
     constraint.each_item(item => {
       while trial.items.size <= item { trial.items.push(Item(trial.items.size)) }
@@ -134,11 +139,12 @@ fn Sieve.try_to_keep(edit self, batch: [Constraint]) -> Stuck? {
       :triple(triple) => match @verdict(triple) {
         :implied => {}
         :impossible(reason) => impossible.push((triple, reason))
-        :fits | :unknown => trial.triples.push(triple)
+        :fits | :unknown => added.push(triple)
       }
     }
   }
 
+  trial.triples.append(@thinned(added))
   division = divide(trial, with_links: true) catch stuck { return stuck }
 
   // These were ruled out by the old division, which owes nothing to the rest of the batch.
@@ -149,29 +155,37 @@ fn Sieve.try_to_keep(edit self, batch: [Constraint]) -> Stuck? {
   none
 }
 
-// Forgets the kept statements that follow from others with the same odd one, to speed up searches.
-// If a is tied to b, and b to c, apart from some item, then so is a to c.
-fn Sieve.thin_out(edit self) {
-  @kept.triples.sort_by_int(triple => triple.odd)
+// Leaves out statements that follow from others with the same odd one, to speed up searches. If a
+// is tied to b, and b to c, apart from some item, then so is a to c.
+fn Sieve.thinned(self, take triples: List<Triple>) -> List<Triple> {
+  triples.sort_by_int(triple => triple.odd)
   var needed = List<Triple>()
-  for same_odd in @kept.triples.chunks_by(triple => triple.odd) {
+  for same_odd in triples.chunks_by(triple => triple.odd) {
     var sets = UnionFind.new(), slots = Map<Item, Size>()
-    for triple in same_odd {
+    for at, triple in same_odd {
+      if at > 0 and @are_alike(same_odd[at - 1], triple) { continue }
       first = Size(slots.get_or_insert(triple.first, slots.size))
       second = Size(slots.get_or_insert(triple.second, slots.size))
       if sets.union(first, second) { needed.push(triple) }
     }
   }
 
-  @size_after_thinning = needed.size
-  @kept.triples = needed
+  needed
+}
+
+// Whether two statements of a tree only differ in their second items, and the undisputed part of
+// that tree, which is kept, ties those together. Each then follows from the other.
+fn Sieve.are_alike(self, one: Triple, other: Triple) -> Bool {
+  if one != Triple { ..other, second: one.second } { return false }
+  disputed = @disputed_by_opinion[one.opinion]
+  not [one.second, other.second, one.odd].any(item => disputed.has(item))
 }
 
 // Offers every statement of a tree that can't be kept whole. A few would imply the rest, but if one
 // of those few were dropped, what it implied could then lose to a less trusted statement.
 fn Sieve.offer_in_pieces(edit self, outline: Outline) {
   var waiting = @keep_undisputed(outline)
-  @disputed_by_opinion[outline.opinion] = waiting.keys()
+  @disputed_by_opinion[outline.opinion] = waiting
   for next in waiting.keys() {
     _ = waiting.swap_remove(next)
     var triples = List<Constraint>()
