@@ -48,6 +48,9 @@ pub fn build(opinions: [Opinion]) -> Tree fails Tangle {
       and every citation in tangle.citations { citation.is_from(opinions) }
   }
 
+  // The stuck group has each item of the cited statements once, and no others.
+  claim if fails Tangle(tangle) { tangle.has_each_cited_item_once() }
+
   problem = Problem.of(opinions)
   division = divide(Group.of(problem.names.size, problem.constraints)) catch stuck {
     fail checked_tangle(stuck.knot(), problem.names, opinions)

@@ -15,7 +15,7 @@ pub fn checked_tree(division: Division, names: [Text], opinions: [Opinion]) -> T
 }
 
 pub fn checked_tangle(knot: Knot, names: [Text], opinions: [Opinion]) -> Tangle {
-  claim result.rules_out_every_tree()
+  claim result.rules_out_every_tree() and result.has_each_cited_item_once()
   claim every citation in result.citations { citation.is_from(opinions) }
 
   tangle = Tangle {

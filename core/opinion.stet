@@ -45,7 +45,7 @@ pub fn Opinion.items(self) -> List<Text> {
 pub spec fn Opinion.mentions(self, item: Text) -> Bool {
   match @content {
     :tree(tree) => tree.items.has(item)
-    :answer(answer) => item == answer.first or item == answer.second or item == answer.odd
+    :answer(answer) => answer.mentions(item)
   }
 }
 

@@ -8,6 +8,10 @@ pub spec fn Statement.says(self, first: Text, second: Text, odd: Text) -> Bool {
     and ((@first == first and @second == second) or (@first == second and @second == first))
 }
 
+pub spec fn Statement.mentions(self, item: Text) -> Bool {
+  item == @first or item == @second or item == @odd
+}
+
 Statement is Equal
 
 Statement is Shown {

@@ -23,9 +23,15 @@ pub spec fn Tangle.rules_out_every_tree(self) -> Bool {
   }
 }
 
+pub spec fn Tangle.has_each_cited_item_once(self) -> Bool {
+  every item: Text {
+    @items.count_of(item) == Int(any citation in @citations { citation.statement.mentions(item) })
+  }
+}
+
 // Whether the cited statements were really made, and really leave the group stuck.
 internal fn Tangle.is_genuine(self, opinions: [Opinion]) -> Bool {
-  claim if result { @rules_out_every_tree() }
+  claim if result { @rules_out_every_tree() and @has_each_cited_item_once() }
   claim if result {
     every citation in @citations { citation.is_from(opinions) }
   }
@@ -55,10 +61,11 @@ spec fn Tangle.is_chain(self) -> Bool {
 }
 
 fn Tangle.is_stuck(self) -> Bool {
-  claim if result { @is_chain() }
+  claim if result { @is_chain() and @items.all_distinct(item => item) }
 
   if @citations.is_empty() or @items.size != @citations.size + 1 { return false }
   group = Set.of(@items)
+  if group.size != @items.size { return false }
   var tied = Set<Text>()
   for at, citation in @citations {
     invariant every item in tied { @items[..at].has(item) }

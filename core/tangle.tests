@@ -30,6 +30,11 @@ test "a group that can be divided isn't a tangle" {
   expect not tangle.is_genuine(tangle.opinions())
 }
 
+test "a tangle can't list an item twice" {
+  tangle = tangle_of("abca", ["abc", "bca", "abc"])
+  expect not tangle.is_genuine(tangle.opinions())
+}
+
 test "a tangle explains itself" {
   expect "{tangle_of("abc", ["abc", "bca"])}" == """
     no tree can divide a, b, c:
