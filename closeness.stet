@@ -101,6 +101,16 @@ pub fn build_dropping_conflicts(opinions: [Opinion]) -> Compromise {
     }
   }
 
+  // It goes from the most trusted opinion down, and with equal trust the earlier comes first.
+  claim if result.dropped.list() returns list {
+    every at in 1..list.size {
+      opinions.get(list[at - 1].opinion) is some(ahead)
+        and opinions.get(list[at].opinion) is some(behind)
+        and ahead.trust >= behind.trust
+        and (ahead.trust > behind.trust or list[at - 1].opinion <= list[at].opinion)
+    }
+  }
+
   claim result.dropped.count_by_opinion.size == opinions.size
 
   // An opinion that's reported to have lost nothing holds in full.

@@ -10,6 +10,7 @@ import ./tree { Tree }
 
 pub fn is_fair(account: Account, names: [Text], tree: Tree, opinions: [Opinion]) -> Bool {
   claim if result { are_forced_out(account.dropped, names, tree, opinions) }
+  claim if result { are_ranked(account.dropped, opinions) }
 
   if not is_in_rank_order(account.dropped, opinions) { return false }
   has_sound_premises = account.premises.all((premise, since) => {
@@ -54,7 +55,7 @@ fn ranks_no_lower(opinions: [Opinion], one: Triple, other: Triple) -> Bool {
   one.opinion == other.opinion or outranks(opinions, one.opinion, other.opinion)
 }
 
-spec fn are_ranked(triples: [Triple], opinions: [Opinion]) -> Bool {
+pub spec fn are_ranked(triples: [Triple], opinions: [Opinion]) -> Bool {
   every j in 0..triples.size {
     every i in 0..j { ranks_no_lower(opinions, triples[i], triples[j]) }
   }
