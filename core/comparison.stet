@@ -28,14 +28,55 @@ pub spec fn Tree.shows_all_of(self, partial: Tree) -> Bool {
 // doesn't list them: each group of the partial tree has to be a group here, once the items that the
 // partial tree lacks are ignored.
 pub fn Tree.honors(self, partial: Tree) -> Bool {
-  claim if result { @shows_all_of(partial) }
+  claim result == (@shows_all_of(partial) and every item in partial.items { @items.has(item) })
 
   places = @places_of(partial) else return false
+  prove every first, one in places {
+    every second, other in places {
+      every odd, third in places {
+        if @shows_all_of(partial) and partial.shape.separates(first, second, odd) {
+          @shape.separates(one, other, third)
+        }
+      }
+    }
+  } by {
+    separates_too(self, partial, places, first, second, odd)
+  }
+
   has_groups(@shape, partial.shape, places, List.filled(places.size, true))
+}
+
+proof fn separates_too(
+  whole: Tree,
+  partial: Tree,
+  places: [Size],
+  first: Int,
+  second: Int,
+  odd: Int,
+) {
+  require places.size == partial.items.size
+  require every leaf, place in places { whole.positions.get(partial.items[leaf]) == place }
+  require 0 <= first < places.size, 0 <= second < places.size, 0 <= odd < places.size
+  require whole.shows_all_of(partial), partial.shape.separates(first, second, odd)
+  claim whole.shape.separates(places[first], places[second], places[odd])
+
+  if first == second {
+    prove whole.shape.nodes[whole.shape.leaves[places[first]]].separates(
+      places[first],
+      places[second],
+      places[odd],
+    )
+    return
+  }
+
+  statement = Statement.of_distinct(partial.items[first], partial.items[second], partial.items[odd])
+  prove partial.shows(statement)
+  prove whole.shows(statement)
 }
 
 // Returns where each of a partial tree's items is in this one, if it has them all.
 internal fn Tree.places_of(self, partial: Tree) -> List<Size>? {
+  claim (result is none) == any item in partial.items { not @items.has(item) }
   claim if result is some(places) {
     places.size == partial.items.size
       and every leaf, place in places { @positions.get(partial.items[leaf]) == place }
@@ -61,6 +102,14 @@ internal fn has_groups(whole: Shape, partial: Shape, places: [Size], is_present:
     every group in partial.nodes {
       if is_present[group.start..group.end].has(true) {
         any image in whole.nodes { is_image(image, group, places, is_present) }
+      }
+    }
+  }
+
+  claim result or any first, one in places {
+    any second, other in places {
+      any odd, third in places {
+        partial.separates(first, second, odd) and not whole.separates(one, other, third)
       }
     }
   }
