@@ -34,9 +34,14 @@ pub spec fn Tree.shows(self, statement: Statement) -> Bool {
 // Puts the items on the shape's leaves, from left to right.
 internal fn Tree.of_shape(take shape: Shape, take items: List<Text>) -> Tree fails RepeatedItem {
   require shape.is_finished(), items.size == shape.leaves.size
+  claim succeeds == (old items).all_distinct(item => item)
+  claim if succeeds { result.items == old items }
 
   var positions = Map<Text, Size>()
   for at, item in items {
+    invariant every earlier, place in positions { place < at and items[place] == earlier }
+
+    prove if positions.get(item) is some(place) { place < at and items[place] == items[at] }
     if positions.has(item) { fail RepeatedItem { item } }
     positions[item] = at
   }
@@ -46,6 +51,8 @@ internal fn Tree.of_shape(take shape: Shape, take items: List<Text>) -> Tree fai
 
 // Returns the tree of one item.
 pub fn Tree.leaf(item: Str) -> Tree {
+  claim result.items is [only] and only == item
+
   var shape = Shape.new(), positions = Map<Text, Size>()
   shape.add_leaf()
   positions[item] = 0
@@ -54,8 +61,15 @@ pub fn Tree.leaf(item: Str) -> Tree {
 
 // Returns the tree whose top group has these members. An empty tree adds nothing.
 pub fn Tree.group(members: [Tree]) -> Tree fails RepeatedItem {
+  spec all = members.flat_map(member => member.items)
+
+  claim succeeds == all.all_distinct(item => item)
+  claim if succeeds { result.items == all }
+
   var shape = Shape.new(), items = List<Text>()
-  for member in members {
+  for at, member in members {
+    invariant items == members[..at].flat_map(done => done.items)
+
     items.extend(member.items)
     for node in member.shape.nodes {
       if node.child_count == 0 { shape.add_leaf() } else { shape.join(node.child_count) }
