@@ -5,17 +5,47 @@ part of tree
 // Returns every statement that the tree satisfies. That's up to one for every three items, so it's
 // only for small trees.
 pub fn Tree.statements(self) -> List<Statement> {
+  claim every statement: Statement { result.has(statement) == @shows(statement) }
+
   var statements = List<Statement>()
   for first in 0..@items.size {
+    invariant every statement: Statement {
+      statements.has(statement) == @shows_before(statement, first, 0)
+    }
+
     for second in first + 1..@items.size {
+      invariant every statement: Statement {
+        statements.has(statement) == @shows_before(statement, first, second)
+      }
+
       group = @shape.nodes[@shape.common_ancestor(first, second)]
-      for odd in @items[..group.start] + @items[group.end..] {
+      outsiders = @items[..group.start] + @items[group.end..]
+      prove every item: Text {
+        outsiders.has(item) == (@positions.get(item) is some(at) and not group.covers(at))
+      }
+
+      for done, odd in outsiders {
+        invariant every statement: Statement {
+          statements.has(statement)
+            == (@shows_before(statement, first, second)
+              or (statement.says(@items[first], @items[second], statement.odd)
+                and outsiders[..done].has(statement.odd)))
+        }
+
         statements.push(Statement.of_distinct(@items[first], @items[second], odd))
       }
     }
   }
 
   statements
+}
+
+// Whether the tree satisfies the statement, and its pair comes before this pair of positions.
+spec fn Tree.shows_before(self, statement: Statement, first: Int, second: Int) -> Bool {
+  @shows(statement)
+    and @positions.get(statement.first) is some(one)
+    and @positions.get(statement.second) is some(other)
+    and (min(one, other) < first or (min(one, other) == first and max(one, other) < second))
 }
 
 pub spec fn Tree.shows_all_of(self, partial: Tree) -> Bool {
