@@ -100,7 +100,6 @@ proof fn separates_too(
   }
 
   statement = Statement.of_distinct(partial.items[first], partial.items[second], partial.items[odd])
-  prove partial.shows(statement)
   prove whole.shows(statement)
 }
 

@@ -41,7 +41,6 @@ internal fn Tree.of_shape(take shape: Shape, take items: List<Text>) -> Tree fai
   for at, item in items {
     invariant every earlier, place in positions { place < at and items[place] == earlier }
 
-    prove if positions.get(item) is some(place) { place < at and items[place] == items[at] }
     if positions.has(item) { fail RepeatedItem { item } }
     positions[item] = at
   }
