@@ -121,10 +121,10 @@ pub fn build_dropping_conflicts(opinions: [Opinion]) -> Compromise {
   var ranking = List.filled_by(opinions.size, index => index)
   ranking.sort_with((a, b) => opinions[a].trust > opinions[b].trust)
   problem = Problem.in_order(opinions, ranking)
-  Selection { ledger, disputed_by_opinion } =
-    sift(ranking.map(index => problem.constraints[index]), problem.items_as_mentioned())
+  Selection { ledger, disputed_by_opinion } = sift(ranking.map(index => problem.constraints[index]))
 
-  tree = checked_tree(ledger.division, problem.names, opinions)
+  division = ledger.division.arranged(problem.items_as_mentioned())
+  tree = checked_tree(division, problem.names, opinions)
   account = ledger.into_account()
   if not is_fair(account, problem.names, tree, opinions) {
     panic("the search dropped a statement unfairly")

@@ -1,8 +1,8 @@
 // Opinions in the form that the search works on, where each item is a number.
 
 import ./opinion { Citation, Opinion }
+import ./shape { Shape }
 import ./statement { Statement }
-import ./tree { Tree }
 
 pub type Item = u32
 
@@ -42,7 +42,7 @@ pub fn Problem.in_order(opinions: [Opinion], order: [Int]) -> Problem {
     opinion = opinions[index]
     items = opinion.items().map(name => numbers.get_or_insert(name, Item(numbers.size)))
     constraints[index] = match opinion.content {
-      :tree(tree) => :outline(Outline.of(tree, items, u32(index)))
+      :tree(tree) => :outline(Outline.of(tree.shape, items, u32(index)))
       :answer(_) =>
         :triple(Triple { first: items[0], second: items[1], odd: items[2], opinion: u32(index) })
     }
@@ -80,11 +80,11 @@ pub fn Triple.citation(self, names: [Text], author: Str) -> Citation {
 }
 
 // A node comes after its descendants, so its index serves as its height.
-fn Outline.of(tree: Tree, items: [Item], opinion: u32) -> Outline {
+pub fn Outline.of(shape: Shape, items: [Item], opinion: u32) -> Outline {
   var leaves = items.map(item => Leaf { item, height: 0 })
-  for node in 0..tree.shape.nodes.size {
-    for at, child in tree.shape.children(node) {
-      if at > 0 { leaves[tree.shape.nodes[child].start].height = u32(node) }
+  for node in 0..shape.nodes.size {
+    for at, child in shape.children(node) {
+      if at > 0 { leaves[shape.nodes[child].start].height = u32(node) }
     }
   }
 

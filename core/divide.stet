@@ -66,6 +66,14 @@ pub fn divide(take whole: Group, with_links: Bool = false) -> Division fails Stu
   division
 }
 
+// Returns the same groups, as if their items had been divided in this order and not in rising
+// order. It lists every item, and any that are new go at the top. The links may be lost.
+pub fn Division.arranged(self, order: [Item]) -> Division {
+  if order.size == @items.size and order.is_sorted() { return self }
+  group = Group { items: order, outlines: [Outline.of(@shape, @items, opinion: 0)] }
+  divide(group) catch _ { panic("one tree has no conflict") }
+}
+
 // Records just enough of a group's ties to connect its parts, whose items come next.
 fn Division.link(edit self, parts: [Part], ties: [Triple], part_of: [u32]) {
   var sets = UnionFind.new(), position = @items.size, linked = 0

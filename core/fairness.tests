@@ -9,7 +9,7 @@ fn answers(words: Str) -> List<Opinion> {
 // The search takes `searched` in the order given, whatever their trusts are.
 fn passes(searched: Str, really_said: Str, tree: Str) -> Bool {
   problem = Problem.of(answers(searched))
-  account = sift(problem.constraints, problem.items_as_mentioned()).ledger.into_account()
+  account = sift(problem.constraints).ledger.into_account()
   is_fair(account, problem.names, Tree.parse(tree), answers(really_said))
 }
 

@@ -19,12 +19,10 @@ pub data Selection {
   disputed_by_opinion: Map<Size, List<Item>>,
 }
 
-// `ranked` has the most trusted constraint first, and numbers the items as it meets them. `order`
-// lists them all, and only sets the order of the result's branches.
-pub fn sift(ranked: [Constraint], order: [Item]) -> Selection {
+// `ranked` has the most trusted constraint first, and numbers the items as it meets them.
+pub fn sift(ranked: [Constraint]) -> Selection {
   var sieve = Sieve.new()
   sieve.offer_all(ranked, ranked.size)
-  sieve.arrange(order)
   disputed = sieve.disputed_by_opinion.map((opinion, items) => (opinion, items.keys()))
   Selection { ledger: take sieve.ledger, disputed_by_opinion: Map.of_pairs(disputed) }
 }
@@ -43,13 +41,6 @@ type Sieve {
 fn Sieve.new() -> Sieve {
   shape = Shape.new()
   Sieve { ancestry: Ancestry(shape), ledger: Ledger(Division { shape }) }
-}
-
-// Nothing can be offered after this.
-fn Sieve.arrange(edit self, order: [Item]) {
-  if @kept.items == order { return }
-  @kept.items = order
-  @ledger.move_to(divide(@kept, with_links: true) catch _ { panic("what's kept has no conflict") })
 }
 
 // One search can accept a whole batch. Batches grow while that works, and shrink to find a
