@@ -69,16 +69,25 @@ Examples and generated trees test that:
 - `statements` lists them all, and `honors` accepts just what it should.
 
 ## Speed
-`build` takes time in proportion to the size of the opinions times the depth of the result. Dropping repeats that search for some conflicts, so it's slow when over a thousand items are widely disputed. These times are from bench/main.stet, on one core of a machine whose speed varies by half, and include the checks.
+`build` takes time in proportion to the size of the opinions times the depth of the result. Dropping repeats that search for some conflicts, and can cost far more:
+- It's slow when over a thousand items are widely disputed.
+- Every partial tree that has a conflict takes several searches, so twice as many such trees take about four times as long, however few the items are.
+- Each disputed item of a tree is weighed against every two others. That takes time, and often memory, in proportion to the square of the tree's size. One answer against a tree of 10,000 items can take 2 GB, and over 500 MB even if it costs the tree just one statement.
+
+These times are from bench/main.stet, on one core of a machine whose speed varies by half, and include the checks.
 
 | Opinions | Items | `build` | Dropping conflicts |
 |-|-:|-:|-:|
-| Three copies of one tree | 1,000,000 | 2.8 s | 2.8 s |
-| One tree, as deep as it can be | 10,000 | 1 s | 1.2 s |
-| A tree, and an answer that contradicts it | 10,000 | 1 ms | 2.3 s |
-| Two unrelated trees | 1,000 | 1 ms | 10 s |
+| Three copies of one tree | 1,000,000 | 3 s | 3 s |
+| One tree, as deep as it can be | 10,000 | 1 s | 1 s |
+| A tree, and an answer that contradicts it | 10,000 | 2 ms | 3.2 s |
+| The deepest tree, and an answer that contradicts it | 10,000 | 0.1 s | 11 s |
+| Two unrelated trees | 1,000 | 1 ms | 4.6 s |
 | 250,000 answers, five of them random | 5,000 | 40 ms | 0.2 s |
-| 50,000 answers, a fifth of them random | 1,000 | 5 ms | 5.6 s |
-| 150,000 answers, a fifth of them random | 3,000 | 18 ms | 106 s |
-| 20 people's piles, with 5% misplaced | 300 | 1 ms | 3.6 s |
-| 20 people's piles, with 5% misplaced | 1,000 | not timed | over 90 s |
+| 50,000 answers, a fifth of them random | 1,000 | 10 ms | 4.5 s |
+| 150,000 answers, a fifth of them random | 3,000 | 16 ms | 96 s |
+| 20 people's piles, with 5% misplaced | 300 | 1 ms | 1.7 s |
+| 20 people's piles, with 5% misplaced | 1,000 | 1 ms | 139 s |
+| 2,000 people's piles of ten items in all, with 10% misplaced | 50 | 3 ms | 9.4 s |
+
+Some other deep trees take about five times as long to correct. test/speed.stet limits that for seven forms of tree.

@@ -8,8 +8,10 @@ type Workload =
   | chain       // One tree that's as deep as it can be.
   | piles       // One tree with piles of ten items, and a trusted answer that contradicts it.
   | corrected   // One binary tree, and a trusted answer that contradicts it.
+  | deep        // The same, but the tree is a chain.
   | unrelated   // Two trees that have nothing in common but their items.
   | card_sorts  // Twenty people's piles, each with one item in twenty misplaced.
+  | survey      // Forty people for each item. Each sorts ten of them, and misplaces one in ten.
   | answers     // Fifty answers for each item, of which five in all are random.
   | noisy       // The same, but a fifth of them are random.
 
@@ -28,10 +30,25 @@ fn binary_tree(size: Size, edit rng: Rng) -> Tree {
   parts[0]
 }
 
+fn chain(size: Size) -> Tree {
+  Tree.parse("(".repeat(size - 1) + "0" + List.filled_by(size - 1, at => ",{at + 1})").join(""))
+}
+
 fn piles(size: Size, misplaced_percent: Int, edit rng: Rng) -> Tree {
   var sorted = List.filled(size.ceil_div(10), List<Tree>())
   for item in 0..size {
     pile = if rng.below(100) < misplaced_percent { rng.below(sorted.size) } else { item / 10 }
+    sorted[pile].push(Tree.leaf("{item}"))
+  }
+
+  group(sorted.map(pile => group(pile)))
+}
+
+fn sorted_hand(size: Size, edit rng: Rng) -> Tree {
+  var deck = List.filled_by(size, item => item), sorted = List.filled(5, List<Tree>())
+  rng.shuffle(edit deck)
+  for item in deck[..10] {
+    pile = if rng.below(10) == 0 { rng.below(5) } else { item % 5 }
     sorted[pile].push(Tree.leaf("{item}"))
   }
 
@@ -76,14 +93,13 @@ fn Workload.opinions(self, size: Size) -> List<Opinion> {
   var rng = random.new(1)
   match self {
     :agreeing => List.filled(3, Opinion.tree(binary_tree(size, edit rng)))
-    :chain => {
-      text = "(".repeat(size - 1) + "first" + List.filled_by(size - 1, item => ",{item})").join("")
-      [Opinion.tree(Tree.parse(text))]
-    }
+    :chain => [Opinion.tree(chain(size))]
     :piles => with_correction(piles(size, 0, edit rng), edit rng)
     :corrected => with_correction(binary_tree(size, edit rng), edit rng)
+    :deep => with_correction(chain(size), edit rng)
     :unrelated => List.filled_by(2, _ => Opinion.tree(binary_tree(size, edit rng)))
     :card_sorts => List.filled_by(20, _ => Opinion.tree(piles(size, 5, edit rng)))
+    :survey => List.filled_by(40 * size, _ => Opinion.tree(sorted_hand(size, edit rng)))
     :answers => answers(size, 10 * size, edit rng)
     :noisy => answers(size, 5, edit rng)
   }
