@@ -1,7 +1,8 @@
 # Notes
 
 ## Open questions about the spec
-- **Which of two equally trusted statements is given up?** The spec doesn't say. The one from the later opinion is. Within one partial tree the package chooses, and always in the same way.
+- **Which of two equally trusted statements is given up?** The spec doesn't say. The one from the later opinion is. Within one partial tree the package chooses, from that tree and the opinions that outrank it. Writing the same groups in another order may change its choice.
+- **How large a study does dropping have to handle?** The spec gives no sizes, and says "several people". There's no limit, but thousands of conflicting trees take minutes, and one conflict in a tree of tens of thousands of items can use up the memory (README.md, Speed). The alternative is a search that only redoes the part that changed, and a dropped list that's worked out as it's read.
 - **Does a group of three or more, as in `(a, b, c)`, say that no two of them are closer?** We take it to say nothing about them, since no three-item statement could express that. Another opinion may divide it.
 
 ## Rules that must always hold

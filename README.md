@@ -38,7 +38,7 @@ A *statement* says that two items are closer to each other than to a third. A tr
 | `build_dropping_conflicts(opinions)` | Returns a `tree`, and what was `dropped` to get it. A higher trust wins, and then the earlier opinion. |
 | `dropped.count()`, `.get(i)`, `.list()`, `.count_by_opinion` | Read the dropped statements. Large trees can lose millions, so count them before you list them. |
 | `Opinion.tree(tree)`, `Opinion.answer(a, b, odd: c)` | Make an opinion, with an optional `author` and `trust` (0 by default). To include items that nobody has placed, add a flat tree such as `(x, y, z)`. |
-| `Tree.parse(text)`, `"{tree}"` | Read and write a tree. Put a name in single quotes if it has any of `( ) , ; : [ ] '` or a line break, with `''` for a quote. |
+| `Tree.parse(text)`, `"{tree}"` | Read and write a tree. Put a name in single quotes if it has any of `( ) , ; : [ ] '` or a line break, has a space at either end or is empty, with `''` for a quote. |
 | `Tree.leaf(item)`, `Tree.group(trees)` | Make a tree in code. |
 | `tree.items`, `.has(item)`, `.root()` | Read a tree. The root is a `Branch`, which has `items()` and `children()`. |
 | `tree.satisfies(Statement(a, b, odd))`, `.honors(partial)`, `.statements()` | Ask what a tree says. |
@@ -47,12 +47,14 @@ A *statement* says that two items are closer to each other than to a third. A tr
 The search isn't proved. Instead its answer is **checked on every call,** along with its reason for each statement that it drops, so a bug in it would cause a panic. It's proved that whatever passes those checks keeps these rules:
 - The tree from `build` satisfies every statement of every opinion.
 - The tree from either call has each item that was mentioned exactly once, and no others.
-- `build` only fails when no tree could satisfy all the statements. The ones that it cites were made by the opinions that it names, and are enough to rule out every tree.
+- `build` only fails when no tree could satisfy all the statements. The ones that it cites were made by the opinions that it names, and are enough to rule out every tree. The stuck items are just those of the cited statements, each listed once.
 - A statement is only given up if no tree satisfies it together with what's kept of its own opinion, of more trusted ones, and of equally trusted earlier ones. So an opinion loses nothing if one tree satisfies all the opinions that are at least as trusted as it is.
-- The dropped list has each statement that the tree breaks, once for each opinion that made it and with that opinion's author, and nothing else. `count`, `get` and `count_by_opinion` agree with the list, and every opinion has a count.
+- The dropped list has each statement that the tree breaks, once for each opinion that made it and with that opinion's author, and nothing else. It goes from the most trusted opinion down, with the earlier first among equals. `count`, `get` and `count_by_opinion` agree with the list, and every opinion has a count.
 
 These are proved of every tree, so those rules are about the tree that you see:
-- No two groups partly overlap, and `satisfies` is right.
+- No two groups partly overlap, and `satisfies` is right. `statements` has just those that the tree satisfies.
+- `honors` is true just when the tree has all of the other's items and satisfies all of its statements.
+- `Tree.leaf` has just its item. `Tree.group` has its members' items in order, and fails just when one is repeated.
 - The root has every item. A group has at least two children, which divide its items among them in order.
 - A tree satisfies a statement just when it has the odd one, and a walk from `root` by `children` finds a group that has the pair without it.
 - A tree's text shows the groups that a walk finds, each as a list of its children in parentheses.
@@ -62,11 +64,11 @@ The proofs are about calls that return, so it's only tested that the search fini
 - On six items, against a search of all trees. That also tests that `build` makes no group that it could leave out.
 - With mixed trusts, against a plain model, on card sorts of 60 to 300 items, overlapping trees of 50 to 200, and 500 answers. The whole dropped list is compared, and the trust rule is tried on up to five of each opinion's losses.
 
-The order of the dropped list is tested, and checked on every call, but has no claim.
+When a partial tree could lose either of two statements, the claims permit both. It's only tested that less trusted opinions have no say in that choice. The order of a result's branches is only tested too.
 
 Examples and generated trees test that:
-- `Tree.parse`, `Tree.leaf` and `Tree.group` make the tree that you meant, and any name reads back as it was written.
-- `statements` lists them all, and `honors` accepts just what it should.
+- `Tree.parse`, `Tree.leaf` and `Tree.group` make the groups that you meant, and any name reads back as it was written.
+- `statements` lists none twice.
 
 ## Speed
 `build` takes time in proportion to the size of the opinions times the depth of the result. Dropping repeats that search for some conflicts, and can cost far more:
