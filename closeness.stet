@@ -13,6 +13,7 @@ import ./core/fairness { is_fair }
 import ./core/opinion as opinion_module { has_each_item_once, is_forced_out }
 import ./core/sieve { Selection, sift }
 import ./core/statement as statement_module
+import ./core/support as support_module { support_of }
 import ./core/tangle as tangle_module
 import ./core/tree as tree_module
 
@@ -20,10 +21,13 @@ pub type Branch = tree_module.Branch
 pub type Citation = opinion_module.Citation
 pub type Content = opinion_module.Content
 pub type Dropped = dropped_module.Dropped
+pub type GroupSupport = support_module.GroupSupport
+pub type ItemSupport = support_module.ItemSupport
 pub type Opinion = opinion_module.Opinion
 pub type ParseError = scan.ParseError
 pub type RepeatedItem = statement_module.RepeatedItem
 pub type Statement = statement_module.Statement
+pub type Support = support_module.Support
 pub type Tangle = tangle_module.Tangle
 pub type Tree = tree_module.Tree
 
@@ -137,3 +141,7 @@ pub fn build_dropping_conflicts(opinions: [Opinion]) -> Compromise {
 
   Compromise { tree, dropped }
 }
+
+// Reports how far the opinions back each group of a tree, and how many of their statements about
+// each item it breaks. Trust plays no part, and nor do statements about items that the tree lacks.
+pub fn support(tree: Tree, opinions: [Opinion]) -> Support { support_of(tree, opinions) }

@@ -111,3 +111,25 @@ test "an item that nobody has placed doesn't choose what a tree loses" {
 }
 
 expect build_dropping_conflicts([]).tree.items.is_empty()
+
+const judged_tree = "(((a, b), c), (d, e), (f, g))"
+
+fn judges() -> List<Opinion> {
+  [partial("((a, b, c), (d, e))"), partial("(((a, b), c), d)"), answer("ade", 5), answer("abz")]
+}
+
+test "support gives each group's votes, and each item's broken statements" {
+  tree = Tree.parse(judged_tree)
+  report = support(tree, judges())
+  expect report.groups.map(group => "{group.items.join("")} {group.backing}/{group.votes}")
+    == ["abc 6/6", "ab 1/2", "de 3/4", "fg 0/0"]
+  expect report.items.map(entry => "{entry.item} {entry.broken}/{entry.statements}")
+    == ["a 1/9", "b 0/8", "c 0/8", "d 1/10", "e 1/7", "f 0/0", "g 0/0"]
+}
+
+test "a tree may have no groups to report" {
+  tree = Tree.parse(each("", "a", "(a, b)"))
+  report = support(tree, judges())
+  expect report.groups.is_empty()
+  expect report.items == tree.items.map(item => ItemSupport { item, broken: 0, statements: 0 })
+}

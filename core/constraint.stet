@@ -26,6 +26,21 @@ pub fn Constraint.each_item(self, visit: fn(Item)) {
   }
 }
 
+// An answer says just what a tree of its three items would.
+pub fn Constraint.as_outline(self) -> Outline {
+  match self {
+    :outline(outline) => outline
+    :triple(Triple { first, second, odd, opinion }) => Outline {
+      leaves: [
+        Leaf { item: first, height: 0 },
+        Leaf { item: second, height: 1 },
+        Leaf { item: odd, height: 2 },
+      ],
+      opinion,
+    }
+  }
+}
+
 // Each opinion has one constraint, at its own index.
 pub data Problem { names: List<Text>, constraints: List<Constraint> }
 
@@ -106,6 +121,29 @@ pub fn Outline.branch_bounds(self) -> List<Size> {
 
   bounds.push(@leaves.size)
   bounds
+}
+
+// The leaves of a branch that hangs off the path from a subject to the root, and where it does.
+pub data Offshoot { start: Size, end: Size, height: u32 }
+
+// Returns the branches that divide all the other leaves among them, from the nearest out.
+pub fn Outline.offshoots(self, subject: Size) -> List<Offshoot> {
+  var offshoots = List<Offshoot>(), left = subject, right = subject + 1
+  while left > 0 or right < @leaves.size {
+    if right == @leaves.size or (left > 0 and @leaves[left].height <= @leaves[right].height) {
+      (end, height) = (left, @leaves[left].height)
+      left -= 1
+      while left > 0 and @leaves[left].height < height { left -= 1 }
+      offshoots.push(Offshoot { start: left, end, height })
+    } else {
+      (start, height) = (right, @leaves[right].height)
+      right += 1
+      while right < @leaves.size and @leaves[right].height < height { right += 1 }
+      offshoots.push(Offshoot { start, end: right, height })
+    }
+  }
+
+  offshoots
 }
 
 // Visits just enough of the tree's statements to tie each branch of its root together. All the

@@ -20,7 +20,7 @@ pub type Shape {
   pub readonly nodes: List<Node> = [],
   // The node of the leaf at each position.
   pub readonly leaves: List<Size> = [],
-  parents: List<Size?> = [],
+  pub readonly parents: List<Size?> = [],
   roots: List<Root> = [],
   // Each node's children, which the code works out from `child_count`.
   pub readonly families: ProofOnly<List<List<Size>>> = proof_only([]),

@@ -1,5 +1,6 @@
 import closeness { Opinion, Statement, Tangle, Tree, build, build_dropping_conflicts }
 import random
+import ./made_up { random_tree, statements_of }
 import ./model { Fact, World, fact_of, groups_of, trees_satisfying }
 
 fn check_dropping(world: World) {
@@ -36,17 +37,6 @@ test "a statement is only dropped when no tree has it with the kept ones that ou
   for seed in first..first + 300 { check_dropping(World.generate(seed)) }
 }
 
-fn random_tree(names: [Text], edit rng: random.Rng) -> Tree {
-  var parts = names.map(name => Tree.leaf(name))
-  while parts.size > 1 {
-    rng.shuffle(edit parts)
-    members = parts.split_off(parts.size - min(2 + rng.below(3), parts.size))
-    parts.push(Tree.group(members))
-  }
-
-  parts[0]
-}
-
 // Six items are too few for long batches or many remembered splits. Here `build` is the judge,
 // since both of its outcomes are checked.
 test "the same holds of larger collections" {
@@ -67,11 +57,7 @@ test "the same holds of larger collections" {
   compromise = build_dropping_conflicts(opinions)
   var kept = List<Opinion>(), broken = Set<(Int, Statement)>()
   for at, opinion in opinions {
-    made: List<Statement> = match opinion.content {
-      :tree(tree) => tree.statements()
-      :answer(answer) => [answer]
-    }
-
+    made = statements_of(opinion)
     for statement in made {
       if compromise.tree.satisfies(statement) { kept.push(Opinion { content: :answer(statement) }) }
     }
