@@ -16,12 +16,14 @@ import ./core/statement as statement_module
 import ./core/support as support_module { support_of }
 import ./core/tangle as tangle_module
 import ./core/tree as tree_module
+import ./core/trimming { trimmed }
 
 pub type Branch = tree_module.Branch
 pub type Citation = opinion_module.Citation
 pub type Content = opinion_module.Content
 pub type Dropped = dropped_module.Dropped
 pub type GroupSupport = support_module.GroupSupport
+pub type InvalidPercentage = trimming.InvalidPercentage
 pub type ItemSupport = support_module.ItemSupport
 pub type Opinion = opinion_module.Opinion
 pub type ParseError = scan.ParseError
@@ -145,3 +147,18 @@ pub fn build_dropping_conflicts(opinions: [Opinion]) -> Compromise {
 // Reports how far the opinions back each group of a tree, and how many of their statements about
 // each item it breaks. Trust plays no part, and nor do statements about items that the tree lacks.
 pub fn support(tree: Tree, opinions: [Opinion]) -> Support { support_of(tree, opinions) }
+
+// Returns the tree with only its root, and the groups whose backing is more than this share of
+// their votes. Each is judged once, on the tree as it's given.
+pub fn trim(tree: Tree, opinions: [Opinion], percent: Int) -> Tree fails InvalidPercentage {
+  claim succeeds == (0 <= percent <= 100)
+  claim if succeeds { result.items == tree.items }
+
+  // It makes no new group, so it says nothing that the tree didn't.
+  claim if succeeds {
+    tree.has_every_group_of(result) and tree.shows_all_of(result)
+  }
+
+  if percent < 0 or percent > 100 { fail InvalidPercentage { percent } }
+  trimmed(tree, opinions, percent)
+}

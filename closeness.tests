@@ -133,3 +133,30 @@ test "a tree may have no groups to report" {
   expect report.groups.is_empty()
   expect report.items == tree.items.map(item => ItemSupport { item, broken: 0, statements: 0 })
 }
+
+test "trimming keeps the groups with strictly more backing than the share" {
+  (percents, expected) = each(
+    ([0, 49], "(((a, b), c), (d, e), f, g)"),
+    ([50, 74], "((a, b, c), (d, e), f, g)"),
+    ([75, 99], "((a, b, c), d, e, f, g)"),
+    ([100, 100], "(a, b, c, d, e, f, g)"),
+  )
+  for percent in percents {
+    expect "{trim(Tree.parse(judged_tree), judges(), percent)}" == expected
+  }
+}
+
+test "a percentage outside 0 to 100 is refused" {
+  percent = each(-1, 101, Int.min_value(), Int.max_value())
+  _ = trim(Tree.parse(each(judged_tree, "", "a")), judges(), percent) catch refusal {
+    expect "{refusal}" == "{percent} isn't a percentage from 0 to 100"
+    return
+  }
+
+  panic("it should have been refused")
+}
+
+test "a tree without groups trims to itself" {
+  tree = Tree.parse(each("", "a", "(a, b)"))
+  expect trim(tree, judges(), each(0, 100)) == tree and trim(tree, [], 50) == tree
+}

@@ -54,6 +54,13 @@ pub spec fn Tree.shows_all_of(self, partial: Tree) -> Bool {
   }
 }
 
+// Each of the other's groups is a group here too, with the same items in the same order.
+pub spec fn Tree.has_every_group_of(self, other: Tree) -> Bool {
+  @items == other.items and every node in other.shape.nodes {
+    node.child_count == 0 or @shape.has_group(node.start, node.end)
+  }
+}
+
 // Whether this tree has all of a partial tree's items, and satisfies all of its statements. It
 // doesn't list them: each group of the partial tree has to be a group here, once the items that the
 // partial tree lacks are ignored.

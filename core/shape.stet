@@ -10,6 +10,11 @@ pub spec fn Node.separates(self, first: Int, second: Int, odd: Int) -> Bool {
   @start <= first < @end and @start <= second < @end and not @start <= odd < @end
 }
 
+// Whether the node has just these leaves, and more than one.
+pub spec fn Node.is_group(self, start: Int, end: Int) -> Bool {
+  @start == start and @end == end and end - start > 1
+}
+
 pub spec fn Node.contains(self, other: Node) -> Bool { @start <= other.start and other.end <= @end }
 
 spec fn Node.surrounds(self, other: Node) -> Bool { @contains(other) and not other.contains(self) }
@@ -145,6 +150,53 @@ pub fn Shape.join(edit self, count: Size) {
   @roots.push(Root { node: @nodes.size, start })
   @nodes.push(Node { start, end: @leaves.size, child_count: count })
   @parents.push(none)
+}
+
+pub spec fn Shape.has_group(self, start: Int, end: Int) -> Bool {
+  any node in @nodes { node.is_group(start, end) }
+}
+
+// Returns the same leaves with only some of the groups. The others' children take their places.
+pub fn Shape.with_only(self, is_kept: [Bool]) -> Shape {
+  require is_kept.size == @nodes.size
+  claim every node in result.nodes { node.child_count == 0 or @has_group(node.start, node.end) }
+  claim every start: Int {
+    every end: Int {
+      result.has_group(start, end)
+        == any at, node in @nodes { is_kept[at] and node.is_group(start, end) }
+    }
+  }
+
+  var shape = Shape.new()
+  for done, next in @nodes {
+    invariant every start: Int {
+      every end: Int {
+        shape.has_group(start, end)
+          == any at in 0..done { is_kept[at] and @nodes[at].is_group(start, end) }
+      }
+    }
+
+    if next.child_count == 0 { shape.add_leaf() } else if is_kept[done] { shape.enclose(next) }
+  }
+
+  shape
+}
+
+// Joins the last few trees, which have to cover just this group's leaves.
+fn Shape.enclose(edit self, group: Node) {
+  claim every start: Int {
+    every end: Int {
+      @has_group(start, end) == ((old self).has_group(start, end) or group.is_group(start, end))
+    }
+  }
+
+  first = @roots.partition_point(root => root.start < group.start)
+  count = @roots.size - first
+  if count < 2 or @roots[first].start != group.start or @leaves.size != group.end {
+    panic("a group comes straight after its descendants")
+  }
+
+  @join(count)
 }
 
 // Returns a node's children, from left to right.

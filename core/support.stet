@@ -43,7 +43,7 @@ pub fn support_of(tree: Tree, opinions: [Opinion]) -> Support {
 }
 
 // Each opinion is cut down to the items that the tree has, which are numbered by their positions.
-fn tally_of(tree: Tree, opinions: [Opinion]) -> Tally {
+pub fn tally_of(tree: Tree, opinions: [Opinion]) -> Tally {
   problem = Problem.of(opinions)
   outlines = problem.constraints.map(constraint => {
     var outline = constraint.as_outline().restricted(item => tree.has(problem.names[item]))

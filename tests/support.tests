@@ -1,6 +1,6 @@
 // Compares support with a model that lists every statement.
 
-import closeness { Branch, Opinion, Statement, Tree, support }
+import closeness { Branch, Opinion, Statement, Tree, support, trim }
 import random
 import ./made_up { random_opinions, random_tree, statements_of }
 
@@ -75,5 +75,34 @@ test "each item has the statements that the model counts" (seed: u64) {
     naming = made.filter(said => item == said.first or item == said.second or item == said.odd)
     expect report.items[at].item == item and report.items[at].statements == naming.size
     expect report.items[at].broken == naming.count(said => not tree.satisfies(said))
+  }
+}
+
+// Returns the text of each branch that trimming leaves directly under `parent`.
+fn trimmed_children(parent: Branch, opinions: [Opinion], percent: Int) -> List<Text> {
+  var children = List<Text>()
+  for child in parent.children() {
+    if child.items() is [item] { children.push(item) }
+
+    // allow(may-not-terminate): a child has fewer items than its parent.
+    below = trimmed_children(child, opinions, percent)
+    (backing, votes) = votes_on(child, parent, opinions)
+    if backing > votes * percent / 100 {
+      children.push("({below.join(", ")})")
+    } else {
+      children.append(below)
+    }
+  }
+
+  children
+}
+
+test "trimming leaves the groups that the model does, in order" (seed: u64) {
+  (tree, opinions) = random_case(seed)
+  root = tree.root() else panic("it has items")
+  if tree.items.size == 1 { return }
+  for percent in [0, 25, 33, 50, 99, 100] {
+    expect "{trim(tree, opinions, percent)}"
+      == "({trimmed_children(root, opinions, percent).join(", ")})"
   }
 }
