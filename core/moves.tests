@@ -1,16 +1,6 @@
-import random { Rng }
-import ./constraint { Item }
+import random
+import ./numbered { division_of, outline_of, random_tree, tree_of }
 import ./tree { Tree }
-
-// Items are named by their numbers.
-fn division_of(tree: Tree) -> Division {
-  items = tree.items.map(name => Item(name.to_int() else panic("names are numbers")))
-  Division { shape: tree.shape, items }
-}
-
-fn tree_of(division: Division) -> Tree {
-  Tree.of_shape(division.shape, division.items.map(item => "{item}"))
-}
 
 test "a branch goes into a group or beside a branch, and leaves no group of one" {
   division = division_of(Tree.parse("((0, 1), (2, 3, 4))"))  // The groups are nodes 2, 6 and 7.
@@ -18,17 +8,6 @@ test "a branch goes into a group or beside a branch, and leaves no group of one"
   expect "{tree_of(moved(division, 3, :into(7)))}" == "((0, 1), (3, 4), 2)"
   expect "{tree_of(moved(division, 3, :beside(7)))}" == "(((0, 1), (3, 4)), 2)"
   expect "{tree_of(moved(division, 2, :beside(4)))}" == "(2, (3, (0, 1)), 4)"
-}
-
-fn random_tree(names: [Text], edit rng: Rng) -> Tree {
-  var parts = copy names
-  while parts.size > 1 {
-    rng.shuffle(edit parts)
-    members = parts.split_off(parts.size - min(2 + rng.below(3), parts.size))
-    parts.push("({members.join(",")})")
-  }
-
-  Tree.parse(parts[0])
 }
 
 fn score(tree: Tree, said: [Tree]) -> Int {
@@ -39,8 +18,7 @@ test "each gain is what making that move would change" (seed: u64) {
   var rng = random.new(seed)
   names = List.filled_by(3 + rng.below(7), item => "{item}")
   said = List.filled_by(3, _ => random_tree(names[rng.below(3)..], edit rng))
-  outlines = said.map(partial => Outline.of(partial.shape, division_of(partial).items, opinion: 0))
-  voters = Voters(outlines, names.size)
+  voters = Voters(said.map(outline_of), names.size)
   tree = random_tree(names, edit rng)
   (division, nodes) = (division_of(tree), tree.shape.nodes)
   for branch, moving in nodes[..nodes.size - 1] {
