@@ -157,7 +157,7 @@ pub fn Outline.each_tie(self, visit: fn(Triple)) {
   }
 }
 
-fn Outline.triple(self, first: Size, second: Size, odd: Size) -> Triple {
+pub fn Outline.triple(self, first: Size, second: Size, odd: Size) -> Triple {
   Triple {
     first: @leaves[first].item,
     second: @leaves[second].item,
@@ -177,6 +177,15 @@ pub fn Outline.restricted(self, keeps: fn(Item) -> Bool) -> Outline {
   }
 
   Outline { leaves, opinion: @opinion }
+}
+
+// Starts from the tree without some of its items, and visits it as each of those is put back.
+pub fn Outline.put_back(self, items: Set<Item>, visit: fn(Outline, Item)) {
+  var waiting = copy items
+  for next in items {
+    _ = waiting.swap_remove(next)
+    visit(@restricted(item => not waiting.has(item)), next)
+  }
 }
 
 // Visits each of the tree's statements that mentions this item, with the other two from left to

@@ -10,6 +10,7 @@ import graph { UnionFind }
 import ./ancestry { Ancestry }
 import ./constraint { Constraint, Item, Outline, Triple }
 import ./divide { Division, Group, Stuck, divide }
+import ./guide { Guide }
 import ./ledger { Ledger, Reason }
 import ./shape { Shape }
 
@@ -23,24 +24,52 @@ pub data Selection {
 pub fn sift(ranked: [Constraint]) -> Selection {
   var sieve = Sieve.new()
   sieve.offer_all(ranked, ranked.size)
-  disputed = sieve.disputed_by_opinion.map((opinion, items) => (opinion, items.keys()))
-  Selection { ledger: take sieve.ledger, disputed_by_opinion: Map.of_pairs(disputed) }
+  sieve.into_selection()
 }
 
-type Sieve {
+pub type Sieve {
   // Its items count up from 0, only as far as the accepted constraints need.
-  kept: Group = Group {},
+  pub readonly kept: Group = Group {},
   // Its division is the one that `divide` gives for what's kept.
-  ledger: Ledger,
+  pub readonly ledger: Ledger,
   // This is for that division's shape.
   ancestry: Ancestry,
   disputed_by_opinion: Map<Size, Set<Item>> = Map(),
   size_after_thinning: Size = 0,
 }
 
-fn Sieve.new() -> Sieve {
+pub fn Sieve.new() -> Sieve {
   shape = Shape.new()
   Sieve { ancestry: Ancestry(shape), ledger: Ledger(Division { shape }) }
+}
+
+pub fn Sieve.into_selection(take self) -> Selection {
+  disputed = @disputed_by_opinion.map((opinion, items) => (opinion, items.keys()))
+  Selection { ledger: take @ledger, disputed_by_opinion: Map.of_pairs(disputed) }
+}
+
+// Keeps all that a guide satisfies of some constraints, and then offers the rest in order. The
+// guide has to satisfy what's kept already.
+pub fn Sieve.follow(edit self, guide: Guide, constraints: [Constraint]) {
+  var satisfied = List<Constraint>()
+  for constraint in constraints {
+    match constraint {
+      :triple(triple) => if guide.satisfies(triple) { satisfied.push(constraint) }
+      :outline(outline) => {
+        disputed = guide.disputed_in(outline)
+        satisfied.append(guide.satisfied_of(outline, disputed))
+        @disputed_by_opinion[outline.opinion] = disputed
+      }
+    }
+  }
+
+  if @try_to_keep(satisfied) is not none { panic("what one tree satisfies has no conflict") }
+  for constraint in constraints {
+    match constraint {
+      :triple(triple) => if not guide.satisfies(triple) { @offer_all([constraint], 1) }
+      :outline(outline) => @offer_in_pieces(outline, triple => guide.satisfies(triple))
+    }
+  }
 }
 
 // One search can accept a whole batch. Batches grow while that works, and shrink to find a
@@ -65,8 +94,12 @@ fn Sieve.offer_all(edit self, constraints: [Constraint], first_batch_size: Size)
     if batch.size > 1 { continue }
     at += 1
     match batch[0] {
-      // allow(may-not-terminate): the pieces are all triples, so this goes one level deep.
-      :outline(outline) => @offer_in_pieces(outline)
+      :outline(outline) => {
+        @disputed_by_opinion[outline.opinion] = @keep_undisputed(outline)
+
+        // allow(may-not-terminate): the pieces are all triples, so this goes one level deep.
+        @offer_in_pieces(outline, _ => false)
+      }
       :triple(triple) => {
         @ledger.learn(stuck, triple)
         @ledger.give_up(triple, :split)
@@ -174,23 +207,20 @@ fn Sieve.are_alike(self, one: Triple, other: Triple) -> Bool {
 
 // Offers every statement of a tree that can't be kept whole. A few would imply the rest, but if one
 // of those few were dropped, what it implied could then lose to a less trusted statement.
-fn Sieve.offer_in_pieces(edit self, outline: Outline) {
-  var waiting = @keep_undisputed(outline)
-  @disputed_by_opinion[outline.opinion] = waiting
-  for next in waiting.keys() {
-    _ = waiting.swap_remove(next)
+fn Sieve.offer_in_pieces(edit self, outline: Outline, is_kept: fn(Triple) -> Bool) {
+  outline.put_back(copy @disputed_by_opinion[outline.opinion], (present, next) => {
     var triples = List<Constraint>()
-    present = outline.restricted(item => not waiting.has(item))
 
     // They only have to be listed from the first that needs a search.
     present.each_triple_with(next, triple => {
+      if is_kept(triple) { return }
       if not triples.is_empty() or not @settle_without_search(triple) {
         triples.push(:triple(triple))
       }
     })
 
     @offer_all(triples, 1)
-  }
+  })
 }
 
 // Keeps the tree without its disputed items, and returns those. There are often only a few, and
