@@ -84,7 +84,7 @@ pub fn build_dropping_conflicts(opinions: [Opinion]) -> Compromise {
   claim every at, opinion in opinions {
     every statement: Statement {
       if opinion.makes(statement) and not result.tree.shows(statement) {
-        is_forced_out(statement, result.tree, opinions, at)
+        is_forced_out(statement, result.tree, opinions, at, :earlier)
       }
     }
   }
@@ -132,7 +132,7 @@ pub fn build_dropping_conflicts(opinions: [Opinion]) -> Compromise {
   division = ledger.division.arranged(problem.items_as_mentioned())
   tree = checked_tree(division, problem.names, opinions)
   account = ledger.into_account()
-  if not is_fair(account, problem.names, tree, opinions) {
+  if not is_fair(account, problem.names, tree, opinions, :earlier) {
     panic("the search dropped a statement unfairly")
   }
 

@@ -4,18 +4,27 @@
 import ./constraint { Triple }
 import ./cut { Rival }
 import ./ledger { Account }
-import ./opinion { Opinion, is_forced_out, keeps_what_outranks, outranks }
+import ./opinion { Opinion, Peers, is_forced_out, keeps_what_outranks, outranks }
 import ./statement { Statement }
 import ./tree { Tree }
 
-pub fn is_fair(account: Account, names: [Text], tree: Tree, opinions: [Opinion]) -> Bool {
-  claim if result { are_forced_out(account.dropped, names, tree, opinions) }
+pub fn is_fair(
+  account: Account,
+  names: [Text],
+  tree: Tree,
+  opinions: [Opinion],
+  peers: Peers,
+) -> Bool {
+  claim if result {
+    are_forced_out(account.dropped, names, tree, opinions, peers)
+  }
+
   claim if result { are_ranked(account.dropped, opinions) }
 
   if not is_in_rank_order(account.dropped, opinions) { return false }
   has_sound_premises = account.premises.all((premise, since) => {
     account.dropped.get(since) is some(lost)
-      and ranks_no_lower(opinions, premise, lost)
+      and may_beat(opinions, premise, lost, peers)
       and is_kept(premise, names, tree, opinions)
   })
 
@@ -24,13 +33,13 @@ pub fn is_fair(account: Account, names: [Text], tree: Tree, opinions: [Opinion])
     every statement: Statement {
       every rival: Tree {
         if triple.states(statement, names)
-            and keeps_what_outranks(rival, tree, opinions, triple.opinion) {
+            and keeps_what_outranks(rival, tree, opinions, triple.opinion, peers) {
           not rival.shows(statement)
         }
       }
     }
   } by {
-    rival_breaks_it(account, names, tree, opinions, at, statement, rival)
+    rival_breaks_it(account, names, tree, opinions, peers, at, statement, rival)
   }
 
   true
@@ -41,11 +50,12 @@ pub spec fn are_forced_out(
   names: [Text],
   tree: Tree,
   opinions: [Opinion],
+  peers: Peers,
 ) -> Bool {
   every triple in triples {
     every statement: Statement {
       if triple.states(statement, names) {
-        is_forced_out(statement, tree, opinions, triple.opinion)
+        is_forced_out(statement, tree, opinions, triple.opinion, peers)
       }
     }
   }
@@ -53,6 +63,15 @@ pub spec fn are_forced_out(
 
 fn ranks_no_lower(opinions: [Opinion], one: Triple, other: Triple) -> Bool {
   one.opinion == other.opinion or outranks(opinions, one.opinion, other.opinion)
+}
+
+fn may_beat(opinions: [Opinion], premise: Triple, lost: Triple, peers: Peers) -> Bool {
+  match peers {
+    :earlier => ranks_no_lower(opinions, premise, lost)
+    :earlier_or_later => opinions.get(premise.opinion) is some(winner)
+      and opinions.get(lost.opinion) is some(loser)
+      and winner.trust >= loser.trust
+  }
 }
 
 pub spec fn are_ranked(triples: [Triple], opinions: [Opinion]) -> Bool {
@@ -91,6 +110,7 @@ proof fn rival_breaks_it(
   names: [Text],
   tree: Tree,
   opinions: [Opinion],
+  peers: Peers,
   at: Int,
   statement: Statement,
   rival: Tree,
@@ -98,12 +118,12 @@ proof fn rival_breaks_it(
   require are_ranked(account.dropped, opinions)
   require every premise, since in account.premises {
     account.dropped.get(since) is some(lost)
-      and ranks_no_lower(opinions, premise, lost)
+      and may_beat(opinions, premise, lost, peers)
       and was_kept(premise, names, tree, opinions)
   }
 
   require 0 <= at < account.dropped.size, account.dropped[at].states(statement, names)
-  require keeps_what_outranks(rival, tree, opinions, account.dropped[at].opinion)
+  require keeps_what_outranks(rival, tree, opinions, account.dropped[at].opinion, peers)
   claim not rival.shows(statement)
 
   numbered = Rival { tree: rival, names }

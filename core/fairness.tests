@@ -7,10 +7,10 @@ fn answers(words: Str) -> List<Opinion> {
 }
 
 // The search takes `searched` in the order given, whatever their trusts are.
-fn passes(searched: Str, really_said: Str, tree: Str) -> Bool {
+fn passes(searched: Str, really_said: Str, tree: Str, peers: Peers = :earlier) -> Bool {
   problem = Problem.of(answers(searched))
   account = sift(problem.constraints).ledger.into_account()
-  is_fair(account, problem.names, Tree.parse(tree), answers(really_said))
+  is_fair(account, problem.names, Tree.parse(tree), answers(really_said), peers)
 }
 
 test "a statement may lose to a more trusted one, or to an earlier one with equal trust" {
@@ -20,7 +20,16 @@ test "a statement may lose to a more trusted one, or to an earlier one with equa
 
 test "a search that ignored the ranking is caught" {
   said = each("abc0 bca1", "abc1 bca0 acb2")
-  expect not passes(said, said, "((a, b), c)")
+  expect not passes(said, said, "((a, b), c)", each(Peers.all))
+}
+
+test "a statement may only lose to a later one if all peers count, and never to a weaker one" {
+  problem = Problem.of(answers("bca0 abc0"))
+  account = sift(problem.constraints.reversed()).ledger.into_account()
+  tree = Tree.parse("((a, b), c)")
+  expect is_fair(account, problem.names, tree, answers("bca0 abc0"), :earlier_or_later)
+  expect not is_fair(account, problem.names, tree, answers("bca0 abc0"), :earlier)
+  expect not is_fair(account, problem.names, tree, answers("bca1 abc0"), :earlier_or_later)
 }
 
 test "a statement may not lose to one that wasn't kept, or was never made" {

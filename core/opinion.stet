@@ -80,12 +80,22 @@ pub fn outranks(opinions: [Opinion], one: Size, other: Size) -> Bool {
     and (winner.trust > loser.trust or (winner.trust == loser.trust and one < other))
 }
 
-// Whatever `tree` satisfies of one opinion, of more trusted ones and of equally trusted earlier
-// ones, the rival satisfies too. It's free to break all the others.
-pub spec fn keeps_what_outranks(rival: Tree, tree: Tree, opinions: [Opinion], at: Int) -> Bool {
+// Which equally trusted opinions a statement may lose to.
+pub type Peers = earlier | earlier_or_later
+
+// Whatever `tree` satisfies of one opinion, of more trusted ones and of those peers, the rival
+// satisfies too. It's free to break all the others.
+pub spec fn keeps_what_outranks(
+  rival: Tree,
+  tree: Tree,
+  opinions: [Opinion],
+  at: Int,
+  peers: Peers,
+) -> Bool {
   every other_at, other in opinions {
     if opinions.get(at) is some(own)
-        and (other.trust > own.trust or (other.trust == own.trust and other_at <= at)) {
+        and (other.trust > own.trust
+          or (other.trust == own.trust and (peers == :earlier_or_later or other_at <= at))) {
       every statement: Statement {
         if other.makes(statement) and tree.shows(statement) { rival.shows(statement) }
       }
@@ -94,9 +104,15 @@ pub spec fn keeps_what_outranks(rival: Tree, tree: Tree, opinions: [Opinion], at
 }
 
 // Giving up everything that ranks lower wouldn't have saved this statement of one opinion.
-pub spec fn is_forced_out(statement: Statement, tree: Tree, opinions: [Opinion], at: Int) -> Bool {
+pub spec fn is_forced_out(
+  statement: Statement,
+  tree: Tree,
+  opinions: [Opinion],
+  at: Int,
+  peers: Peers,
+) -> Bool {
   every rival: Tree {
-    if keeps_what_outranks(rival, tree, opinions, at) { not rival.shows(statement) }
+    if keeps_what_outranks(rival, tree, opinions, at, peers) { not rival.shows(statement) }
   }
 }
 
