@@ -1,0 +1,59 @@
+// Opinions as agreement sees them, with no trace of their order, their authors or how their trees
+// were written.
+
+import ./constraint { Constraint, Item, Leaf, Outline, Problem, Triple }
+import ./divide { Division }
+import ./opinion { Opinion }
+import ./statement { Statement }
+import ./tree { Tree }
+
+// The items and heights of an outline. An answer has no heights, and its odd one comes last.
+pub data Ballot { trust: Int, names: List<Text>, heights: List<u32> }
+
+Ballot is Ordered
+
+// Returns them with the most trusted first, and otherwise in an order that their names decide.
+pub fn ballots_of(opinions: [Opinion]) -> List<Ballot> {
+  var ballots = opinions.map(opinion => Ballot.of(opinion))
+  ballots.sort_with((one, other) => other < one)
+  ballots
+}
+
+fn Ballot.of(opinion: Opinion) -> Ballot {
+  match opinion.content {
+    :answer(answer) => Ballot.of_answer(answer, opinion.trust)
+    :tree(tree) => Ballot.of_tree(tree, opinion.trust)
+  }
+}
+
+fn Ballot.of_answer(answer: Statement, trust: Int) -> Ballot {
+  Ballot { trust, names: [answer.first, answer.second, answer.odd], heights: [] }
+}
+
+// Branches are put in the order of their least names.
+fn Ballot.of_tree(tree: Tree, trust: Int) -> Ballot {
+  if tree.items.size == 3 and tree.statements() is [only] { return Ballot.of_answer(only, trust) }
+  leaves = List.filled_by(tree.items.size, at => Item(at))
+  by_name = leaves.sorted_by(at => tree.items[at][..])
+  Division { shape, items, .. } = Division { shape: tree.shape, items: leaves }.arranged(by_name)
+  heights = Outline.of(shape, items, opinion: 0).leaves.map(leaf => leaf.height)
+  Ballot { trust, names: items.map(at => tree.items[at]), heights }
+}
+
+// Numbers the items as they're first met.
+pub fn problem_of(ballots: [Ballot]) -> Problem {
+  var numbers = Map<Text, Item>(), constraints = List<Constraint>()
+  for index, ballot in ballots {
+    items = ballot.names.map(name => numbers.get_or_insert(name, Item(numbers.size)))
+    opinion = u32(index)
+    if ballot.heights.is_empty() and items is [first, second, odd] {
+      constraints.push(:triple(Triple { first, second, odd, opinion }))
+    } else {
+      leaves =
+        List.filled_by(items.size, at => Leaf { item: items[at], height: ballot.heights[at] })
+      constraints.push(:outline(Outline { leaves, opinion }))
+    }
+  }
+
+  Problem { names: numbers.keys(), constraints }
+}

@@ -1,0 +1,14 @@
+fn partial(text: Str, trust: Int = 0) -> Opinion { Opinion.tree(Tree.parse(text), "Ann", trust) }
+
+test "a ballot doesn't show who wrote an opinion, or how" {
+  expect Ballot.of(partial("(e, (d, a), (c, b))")) == Ballot.of(partial("((a, d), (b, c), e)"))
+  expect Ballot.of(partial("(d, c, (b, a))")) == Ballot.of(partial("((a, b), c, d)"))
+  expect Ballot.of(partial("(a, (c, b))")) == Ballot.of(Opinion.answer("b", "c", odd: "a"))
+}
+
+test "ballots are in one order, with the most trusted first" {
+  opinions = [partial("(a, b, c)", -1), partial("((a, b), c)", -1), partial("", 2), partial("z")]
+  expect ballots_of(opinions) == ballots_of(opinions.reversed())
+  expect ballots_of(opinions).map(ballot => ballot.trust) == [2, 0, -1, -1]
+  expect problem_of(ballots_of(opinions)).names == ["z", "a", "b", "c"]
+}
