@@ -4,13 +4,15 @@
 pub module
 
 import scan
+import ./core/agreement { agreed_tree, sift_toward }
 import ./core/audit { is_exact }
+import ./core/ballot { ballots_of }
 import ./core/checked { checked_tangle, checked_tree }
 import ./core/constraint { Problem }
 import ./core/divide { Group, divide }
 import ./core/dropped as dropped_module { dropped_of }
 import ./core/fairness { is_fair }
-import ./core/opinion as opinion_module { has_each_item_once, is_forced_out }
+import ./core/opinion as opinion_module { Peers, has_each_item_once, is_forced_out }
 import ./core/sieve { Selection, sift }
 import ./core/statement as statement_module
 import ./core/support as support_module { support_of }
@@ -124,15 +126,47 @@ pub fn build_dropping_conflicts(opinions: [Opinion]) -> Compromise {
     if result.dropped.count_by_opinion.get(at) == 0 { opinion.holds_in(result.tree) }
   }
 
-  var ranking = List.filled_by(opinions.size, index => index)
-  ranking.sort_with((a, b) => opinions[a].trust > opinions[b].trust)
+  ranking = ranking_of(opinions)
   problem = Problem.in_order(opinions, ranking)
-  Selection { ledger, disputed_by_opinion } = sift(ranking.map(index => problem.constraints[index]))
+  selection = sift(ranking.map(index => problem.constraints[index]))
+  checked_compromise(selection, problem, opinions, :earlier)
+}
 
+// Returns a tree of all the items, where trust comes first and then numbers decide. No move of one
+// item keeps more of the least trusted statements, unless it breaks a more trusted one that's kept.
+// The order of the opinions has no say in the groups. It needn't be the best of all trees.
+pub fn build_by_agreement(opinions: [Opinion]) -> Compromise {
+  agreed = agreed_tree(ballots_of(opinions))
+  ranking = ranking_of(opinions)
+  problem = Problem.in_order(opinions, ranking)
+  ranked = ranking.map(index => problem.constraints[index])
+  selection = sift_toward(agreed, ranked, problem.names, opinions)
+  compromise = checked_compromise(selection, problem, opinions, :earlier_or_later)
+  if not (compromise.tree.honors(agreed) and agreed.honors(compromise.tree)) {
+    panic("the search strayed from the agreed tree")
+  }
+
+  compromise
+}
+
+// Returns the opinions' indexes, from the most trusted down.
+fn ranking_of(opinions: [Opinion]) -> List<Int> {
+  var ranking = List.filled_by(opinions.size, index => Int(index))
+  ranking.sort_with((a, b) => opinions[a].trust > opinions[b].trust)
+  ranking
+}
+
+fn checked_compromise(
+  take selection: Selection,
+  problem: Problem,
+  opinions: [Opinion],
+  peers: Peers,
+) -> Compromise {
+  Selection { ledger, disputed_by_opinion } = take selection
   division = ledger.division.arranged(problem.items_as_mentioned())
   tree = checked_tree(division, problem.names, opinions)
   account = ledger.into_account()
-  if not is_fair(account, problem.names, tree, opinions, :earlier) {
+  if not is_fair(account, problem.names, tree, opinions, peers) {
     panic("the search dropped a statement unfairly")
   }
 

@@ -112,6 +112,60 @@ test "an item that nobody has placed doesn't choose what a tree loses" {
 
 expect build_dropping_conflicts([]).tree.items.is_empty()
 
+fn lost_statements(compromise: Compromise) -> List<Statement> {
+  compromise.dropped.list().map(citation => citation.statement)
+}
+
+test "by agreement, two answers beat an earlier one" {
+  opinions = [answer("acb"), answer("abc"), answer("abc")]
+  agreed = build_by_agreement(opinions)
+  expect "{agreed.tree}" == "((a, b), c)" and agreed.dropped.count_by_opinion == [1, 0, 0]
+  by_order = build_dropping_conflicts(opinions)
+  expect "{by_order.tree}" == "((a, c), b)" and by_order.dropped.count_by_opinion == [0, 1, 1]
+}
+
+test "agreement settles a tie in the same way in either order" {
+  lost = lost_statements(build_by_agreement([answer("acb"), answer("abc")]))
+  expect lost.size == 1
+    and lost == lost_statements(build_by_agreement([answer("abc"), answer("acb")]))
+}
+
+test "agreement puts trust before numbers" {
+  weak = ["acb", "acb", "acb", "adb", "bda", "bda"].map(letters => answer(letters))
+  agreed = build_by_agreement(weak + [answer("abc", 1)])
+  expect "{agreed.tree}" == "((a, (b, d)), c)"
+  expect agreed.dropped.list().map(citation => citation.opinion) == [0, 1, 2, 3]
+}
+
+test "trees and answers outvote a tree, in all 120 orders" {
+  trees = ["((a, c), (b, d))", "((a, b), (c, d))", "((a, b), c, d)"].map(text => partial(text))
+  given = trees + [answer("cda"), answer("abd")]
+  expected = Tree.parse("((a, b), (c, d))")
+  expect build_by_agreement(given).tree == expected
+
+  var opinions = List<Opinion>()
+  for opinion in given { opinions.insert(each(0..opinions.size + 1), opinion) }
+  agreed = build_by_agreement(opinions)
+  expect agreed.tree.honors(expected) and expected.honors(agreed.tree)
+  expect Set.of(lost_statements(agreed)) == Set.of(Tree.parse("((a, c), (b, d))").statements())
+  for at, count in agreed.dropped.count_by_opinion {
+    expect count == if opinions[at] == given[0] { 4 } else { 0 }
+  }
+}
+
+test "agreement may have too few items for any statement" {
+  expect build_by_agreement([]).tree.items.is_empty()
+  text = each("", "a", "(b, a)")
+  expect "{build_by_agreement([partial(text), partial(text)]).tree}" == text
+}
+
+test "opinions without statements only add their items to an agreement" {
+  trust = each(-1, 0, 1)
+  silent = [partial("", trust), partial("z", trust), partial("(y, b, x)", trust)]
+  agreed = build_by_agreement(silent + [answer("acb"), answer("abc"), answer("abc")])
+  expect "{agreed.tree}" == "(z, y, (b, a), x, c)"
+}
+
 const judged_tree = "(((a, b), c), (d, e), (f, g))"
 
 fn judges() -> List<Opinion> {

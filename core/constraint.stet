@@ -26,6 +26,13 @@ pub fn Constraint.each_item(self, visit: fn(Item)) {
   }
 }
 
+pub fn Constraint.opinion(self) -> Size {
+  match self {
+    :triple(triple) => triple.opinion
+    :outline(outline) => outline.opinion
+  }
+}
+
 // An answer says just what a tree of its three items would.
 pub fn Constraint.as_outline(self) -> Outline {
   match self {

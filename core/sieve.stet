@@ -48,6 +48,17 @@ pub fn Sieve.into_selection(take self) -> Selection {
   Selection { ledger: take @ledger, disputed_by_opinion: Map.of_pairs(disputed) }
 }
 
+// Keeps all of a batch but for what's plainly impossible, or else takes none of it and returns
+// false.
+pub fn Sieve.settle_without_choice(edit self, batch: [Constraint]) -> Bool {
+  if batch.all(constraint => constraint is :triple(triple) and @verdict(triple) != :unknown) {
+    @offer_all(batch, 1)
+    return true
+  }
+
+  @try_to_keep(batch) is none
+}
+
 // Keeps all that a guide satisfies of some constraints, and then offers the rest in order. The
 // guide has to satisfy what's kept already.
 pub fn Sieve.follow(edit self, guide: Guide, constraints: [Constraint]) {
@@ -74,7 +85,7 @@ pub fn Sieve.follow(edit self, guide: Guide, constraints: [Constraint]) {
 
 // One search can accept a whole batch. Batches grow while that works, and shrink to find a
 // conflict.
-fn Sieve.offer_all(edit self, constraints: [Constraint], first_batch_size: Size) {
+pub fn Sieve.offer_all(edit self, constraints: [Constraint], first_batch_size: Size) {
   var at = 0, batch_size = first_batch_size
   while at < constraints.size {
     if constraints[at] is :triple(triple) and @settle_without_search(triple) {

@@ -1,0 +1,87 @@
+// Lets numbers decide among equally trusted opinions. Each level of trust is settled before the
+// next is looked at, and what it keeps is then fixed.
+
+import ./ballot { Ballot, problem_of }
+import ./climb { climb }
+import ./constraint { Constraint, Item }
+import ./divide { Division }
+import ./guide { Guide }
+import ./moves { Voters }
+import ./opinion { Opinion }
+import ./sieve { Selection, Sieve }
+import ./tree { Tree }
+
+// The search only sees ballots, so the order of the opinions can't affect it.
+pub fn agreed_tree(ballots: [Ballot]) -> Tree {
+  problem = problem_of(ballots)
+  sieve = sift_levels(problem.constraints, at => ballots[at].trust, vote)
+  division = sieve.ledger.division
+  Tree.of_shape(division.shape, division.items.map(item => problem.names[item])) catch _ {
+    panic("the search repeated an item")
+  }
+}
+
+// Finds what each opinion loses to the agreed tree, and why, in the order that it's reported in.
+pub fn sift_toward(
+  agreed: Tree,
+  ranked: [Constraint],
+  names: [Text],
+  opinions: [Opinion],
+) -> Selection {
+  var items = List.filled(names.size, Item(0))
+  for item, name in names { items[agreed.positions[name]] = Item(item) }
+  guide = Guide(Division { shape: agreed.shape, items })
+  sieve =
+    sift_levels(ranked, at => opinions[at].trust, (edit above, level) => above.follow(guide, level))
+  sieve.into_selection()
+}
+
+// `choose` is only asked to sift the levels where there may be a choice of what to drop.
+fn sift_levels(
+  ranked: [Constraint],
+  trust_of: fn(Size) -> Int,
+  choose: fn(edit Sieve, [Constraint]),
+) -> Sieve {
+  var sieve = Sieve.new()
+  if sieve.settle_without_choice(ranked) { return sieve }
+  for level in ranked.chunks_by(constraint => trust_of(constraint.opinion())) {
+    if not sieve.settle_without_choice(level) { choose(edit sieve, level) }
+  }
+
+  sieve
+}
+
+// The sieve adds what it can to a climb's tree, and leaves out the groups that nothing forces.
+// Either may open up new moves, so the two take turns. Each turn keeps more statements than the
+// last.
+fn vote(edit sieve: Sieve, level: [Constraint]) {
+  start = first_guess(sieve, level)
+  voters = Voters(level.map(constraint => constraint.as_outline()), start.items.size)
+  answers = sieve.kept.triples.map(triple => Constraint.triple(triple).as_outline())
+  fixed = Voters(answers + sieve.kept.outlines, start.items.size)
+  var best = climb(start, voters, fixed) else start
+  loop {
+    var trial = copy sieve
+    trial.follow(Guide(best), level)
+    best = climb(trial.ledger.division, voters, fixed) else {
+      sieve = trial
+      return
+    }
+  }
+}
+
+// Returns a tree of all the items so far, which satisfies what's kept.
+fn first_guess(take sieve: Sieve, level: [Constraint]) -> Division {
+  fullest = level.max_by(group_count) else panic("no level is empty")
+  sieve.offer_all([fullest], 1)
+  var item_count = sieve.kept.items.size
+  for constraint in level {
+    constraint.each_item(item => { item_count = max(item_count, Size(item) + 1) })
+  }
+
+  sieve.ledger.division.arranged(List.filled_by(item_count, item => Item(item)))
+}
+
+fn group_count(constraint: Constraint) -> Size {
+  Set.of(constraint.as_outline().leaves.map(leaf => leaf.height)).size
+}
