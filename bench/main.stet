@@ -1,6 +1,6 @@
 // Times the package on made-up opinions about one hidden tree.
 
-import closeness { Opinion, Statement, Tree, build, build_dropping_conflicts }
+import closeness { Opinion, Statement, Tree, build, build_by_agreement, build_dropping_conflicts }
 import random { Rng }
 
 type Workload =
@@ -14,6 +14,8 @@ type Workload =
   | survey      // Forty people for each item. Each sorts ten of them, and misplaces one in ten.
   | answers     // Fifty answers for each item, of which five in all are random.
   | noisy       // The same, but a fifth of them are random.
+  | study       // Fifty people's piles, each with 15% of the items put in any pile.
+  | poll        // A hundred answers for each item, of which a tenth are random.
 
 fn group(members: [Tree]) -> Tree {
   Tree.group(members) catch e { panic("{e}") }
@@ -75,9 +77,9 @@ fn with_correction(tree: Tree, edit rng: Rng) -> List<Opinion> {
   [Opinion.tree(tree), Opinion.answer(made.first, made.odd, made.second, trust: 1)]
 }
 
-fn answers(size: Size, random_every: Size, edit rng: Rng) -> List<Opinion> {
+fn answers(size: Size, per_item: Size, random_every: Size, edit rng: Rng) -> List<Opinion> {
   tree = binary_tree(size, edit rng)
-  List.filled_by(50 * size, at => {
+  List.filled_by(per_item * size, at => {
     is_random = at % random_every == random_every / 2
     statement = if is_random {
       any_statement(size, edit rng)
@@ -100,23 +102,14 @@ fn Workload.opinions(self, size: Size) -> List<Opinion> {
     :unrelated => List.filled_by(2, _ => Opinion.tree(binary_tree(size, edit rng)))
     :card_sorts => List.filled_by(20, _ => Opinion.tree(piles(size, 5, edit rng)))
     :survey => List.filled_by(40 * size, _ => Opinion.tree(sorted_hand(size, edit rng)))
-    :answers => answers(size, 10 * size, edit rng)
-    :noisy => answers(size, 5, edit rng)
+    :answers => answers(size, 50, 10 * size, edit rng)
+    :noisy => answers(size, 50, 5, edit rng)
+    :study => List.filled_by(50, _ => Opinion.tree(piles(size, 15, edit rng)))
+    :poll => answers(size, 100, 10, edit rng)
   }
 }
 
-fn usage() -> u8 {
-  Log.line("usage: bench WORKLOAD ITEMS, with at least 20 items and one of {Workload.all}")
-  2
-}
-
-fn main() -> u8 {
-  [name, count] = Env.args() else return usage()
-  workload = Workload.all.first_where(known => name == known.name) else return usage()
-  size = count.to_int() else return usage()
-  if size < 20 { return usage() }
-  opinions = workload.opinions(size)
-
+fn time_dropping(opinions: [Opinion]) -> Text {
   start = Clock.monotonic()
   outcome = "a tree of {build(opinions).items.size}" catch tangle {
     "a tangle of {tangle.items.size}"
@@ -124,8 +117,42 @@ fn main() -> u8 {
 
   built = Clock.monotonic()
   dropped = build_dropping_conflicts(opinions).dropped.count()
-  Console.print(
-    "{workload.name} {size}: {outcome} in {(built - start).ms()} ms, {dropped} dropped in {(Clock.monotonic() - built).ms()} ms"
+  "{outcome} in {(built - start).ms()} ms, {dropped} dropped in {ms_since(built)} ms"
+}
+
+fn time_agreement(opinions: [Opinion]) -> Text {
+  var start = Clock.monotonic()
+  agreed = build_by_agreement(opinions)
+  dropping = "{agreed.dropped.count()} dropped in {ms_since(start)} ms"
+
+  start = Clock.monotonic()
+  judging = "{closeness.support(agreed.tree, opinions).groups.size} groups in {ms_since(start)} ms"
+
+  start = Clock.monotonic()
+  trimmed = closeness.trim(agreed.tree, opinions, 50)
+  "{dropping}, {judging}, {trimmed.items.size} items trimmed in {ms_since(start)} ms"
+}
+
+fn ms_since(start: MonotonicTime) -> Int { (Clock.monotonic() - start).ms() }
+
+fn usage() -> u8 {
+  Log.line(
+    "usage: bench WORKLOAD ITEMS [agreement], with at least 20 items and one of {Workload.all}"
   )
+  2
+}
+
+fn main() -> u8 {
+  args = Env.args()
+  [name, count, ..] = args else return usage()
+  by_agreement = args.size == 3 and args[2] == "agreement"
+  if args.size > 2 and not by_agreement { return usage() }
+  workload = Workload.all.first_where(known => name == known.name) else return usage()
+  size = count.to_int() else return usage()
+  if size < 20 { return usage() }
+  opinions = workload.opinions(size)
+
+  times = if by_agreement { time_agreement(opinions) } else { time_dropping(opinions) }
+  Console.print("{workload.name} {size}: {times}")
   0
 }

@@ -1,6 +1,8 @@
-// Runs a wide tree and a deep one through both ways of building.
+// Runs a wide tree and a deep one through each call.
 
-import closeness { Opinion, Statement, Tree, build, build_dropping_conflicts }
+import closeness {
+  Opinion, Statement, Tree, build, build_by_agreement, build_dropping_conflicts, trim,
+}
 
 // Both kinds of tree have ((a, b), c) at the bottom.
 fn balanced(from: Int, to: Int) -> Text {
@@ -22,11 +24,19 @@ fn main() {
   for text in [balanced(0, 100_000), chain(3000)] {
     tree = Tree.parse(text)
     if build([Opinion.tree(tree)]) != tree { panic("a tree didn't come back as it was") }
+    if build_by_agreement([Opinion.tree(tree)]).tree != tree { panic("agreement changed a tree") }
+  }
+
+  for text in [balanced(0, 3000), chain(3000)] {
+    tree = Tree.parse(text)
+    if trim(tree, [Opinion.tree(tree)], 99) != tree { panic("a tree didn't back its own groups") }
   }
 
   for text in [balanced(0, 1000), chain(300)] {
     opinions = [Opinion.tree(Tree.parse(text)), Opinion.answer("b", "c", odd: "a", trust: 1)]
     lost = build_dropping_conflicts(opinions).dropped.list().map(citation => citation.statement)
     if lost != [Statement("a", "b", "c")] { panic("a small correction should cost one statement") }
+    agreed = build_by_agreement(opinions).dropped.list().map(citation => citation.statement)
+    if agreed != lost { panic("agreement should make the same correction") }
   }
 }
