@@ -51,19 +51,28 @@ fn sift_levels(
   sieve
 }
 
-// The sieve adds what it can to a climb's tree, and leaves out the groups that nothing forces.
-// Either may open up new moves, so the two take turns. Each turn keeps more statements than the
-// last.
+// Improves a tree until no move helps, and no broken statement can be added to what it keeps. Each
+// round keeps more than the last. Moves start from just the groups that are forced, since that's
+// the tree which is returned. It's also shallower, which makes them much quicker.
 fn vote(edit sieve: Sieve, level: [Constraint]) {
-  start = first_guess(sieve, level)
-  voters = Voters(level.map(constraint => constraint.as_outline()), start.items.size)
+  var best = first_guess(sieve, level)
+  items = best.items.sorted()
+  voters = Voters(level.map(constraint => constraint.as_outline()), items.size)
   answers = sieve.kept.triples.map(triple => Constraint.triple(triple).as_outline())
-  fixed = Voters(answers + sieve.kept.outlines, start.items.size)
-  var best = climb(start, voters, fixed) else start
+  fixed = Voters(answers + sieve.kept.outlines, items.size)
   loop {
     var trial = copy sieve
-    trial.follow(Guide(best), level)
-    best = climb(trial.ledger.division, voters, fixed) else {
+    guide = Guide(best)
+    trial.keep_satisfied(guide, level)
+    forced = trial.ledger.division.arranged(items)
+    if climb(forced, voters, fixed) is some(better) {
+      best = better
+      continue
+    }
+
+    trial.offer_broken(guide, level)
+    best = trial.ledger.division
+    if best == forced {
       sieve = trial
       return
     }

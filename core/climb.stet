@@ -1,4 +1,4 @@
-// Improves a tree one move at a time, until no move would keep more statements.
+// Improves a tree one move at a time.
 
 import ./cut { Layout }
 import ./divide { Division }
@@ -6,17 +6,12 @@ import ./moves { Place, Voters, moved }
 import ./shape { Shape }
 import ./tally { Tally }
 
-// Returns a tree that satisfies more of the voters' statements, or none if no move gives one. It
-// still satisfies all that's `fixed`, which `start` has to.
+// Offers each branch a move. Returns a tree that satisfies more of the voters' statements, or none
+// if no move gives one. It still satisfies all that's `fixed`, which `start` has to.
+//
+// A move renumbers the nodes and changes what's broken, so some branches may miss their turn. None
+// does if nothing moves.
 pub fn climb(start: Division, voters: Voters, fixed: Voters) -> Division? {
-  var division = try sweep(start, voters, fixed)
-  while sweep(division, voters, fixed) is some(better) { division = better }
-  division
-}
-
-// Offers each branch a move. A move renumbers the nodes and changes what's broken, so some may miss
-// their turn. None does in a sweep that moves nothing.
-fn sweep(start: Division, voters: Voters, fixed: Voters) -> Division? {
   var division = copy start, layout = Layout(start.items), has_moved = false
   mentions = Tally.of(start.shape, layout.positions, voters.outlines).by_position
   has_loss = layout.positions.map(at => mentions[at].satisfied < mentions[at].made)

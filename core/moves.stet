@@ -143,13 +143,13 @@ fn Census.add_item(edit self, leaf: Size, parents: [Size?]) {
   }
 }
 
+// Which counts are stale is hard to predict, so arithmetic is twice as fast here as an `if`.
 fn Census.visit(edit self, node: Size) -> Count {
   edit count = @counts[node]
-  if count.time < @opinion_began { count.all = 0 }
-  if count.time < @height_began { count.farther = count.all }
-  if count.time < @time { count.same = 0 }
+  all = count.all * Int(count.time >= @opinion_began)
+  count.farther += (all - count.farther) * Int(count.time < @height_began)
+  count.same = count.same * Int(count.time == @time) + 1
+  count.all = all + 1
   count.time = @time
-  count.all += 1
-  count.same += 1
   count
 }

@@ -59,9 +59,14 @@ pub fn Sieve.settle_without_choice(edit self, batch: [Constraint]) -> Bool {
   @try_to_keep(batch) is none
 }
 
-// Keeps all that a guide satisfies of some constraints, and then offers the rest in order. The
-// guide has to satisfy what's kept already.
+// Keeps all that a guide satisfies of some constraints, and then offers the rest in order.
 pub fn Sieve.follow(edit self, guide: Guide, constraints: [Constraint]) {
+  @keep_satisfied(guide, constraints)
+  @offer_broken(guide, constraints)
+}
+
+// The guide has to satisfy what's kept already.
+pub fn Sieve.keep_satisfied(edit self, guide: Guide, constraints: [Constraint]) {
   var satisfied = List<Constraint>()
   for constraint in constraints {
     match constraint {
@@ -75,6 +80,10 @@ pub fn Sieve.follow(edit self, guide: Guide, constraints: [Constraint]) {
   }
 
   if @try_to_keep(satisfied) is not none { panic("what one tree satisfies has no conflict") }
+}
+
+// This has to come after `keep_satisfied`, with the same arguments.
+pub fn Sieve.offer_broken(edit self, guide: Guide, constraints: [Constraint]) {
   for constraint in constraints {
     match constraint {
       :triple(triple) => if not guide.satisfies(triple) { @offer_all([constraint], 1) }
