@@ -6,7 +6,7 @@ pub module
 import scan
 import ./core/agreement { agreed_tree, sift_toward }
 import ./core/audit { is_exact }
-import ./core/ballot { ballots_of }
+import ./core/ballot { ballots_ignore_order, ballots_of }
 import ./core/checked { checked_tangle, checked_tree }
 import ./core/constraint { Problem }
 import ./core/divide { Group, divide }
@@ -136,6 +136,57 @@ pub fn build_dropping_conflicts(opinions: [Opinion]) -> Compromise {
 // item keeps more of the least trusted statements, unless it breaks a more trusted one that's kept.
 // The order of the opinions has no say in the groups. It needn't be the best of all trees.
 pub fn build_by_agreement(opinions: [Opinion]) -> Compromise {
+  claim has_each_item_once(result.tree, opinions)
+
+  // No statement is given up to keep a less trusted one.
+  claim every at, opinion in opinions {
+    every statement: Statement {
+      if opinion.makes(statement) and not result.tree.shows(statement) {
+        is_forced_out(statement, result.tree, opinions, at, :earlier_or_later)
+      }
+    }
+  }
+
+  // Someone who agrees with everyone as trusted as they are loses nothing, whatever the rest say.
+  claim every opinion in opinions {
+    every tree: Tree {
+      if every other in opinions { other.trust < opinion.trust or other.holds_in(tree) } {
+        opinion.holds_in(result.tree)
+      }
+    }
+  }
+
+  // The list has each statement that the tree breaks, once for each opinion that made it, and
+  // nothing else.
+  claim if result.dropped.list() returns list {
+    every citation: Citation {
+      list.count_of(citation)
+        == Int(citation.is_from(opinions) and not result.tree.shows(citation.statement))
+    }
+  }
+
+  // It goes from the most trusted opinion down, and with equal trust the earlier comes first.
+  claim if result.dropped.list() returns list {
+    every at in 1..list.size {
+      opinions.get(list[at - 1].opinion) is some(ahead)
+        and opinions.get(list[at].opinion) is some(behind)
+        and ahead.trust >= behind.trust
+        and (ahead.trust > behind.trust or list[at - 1].opinion <= list[at].opinion)
+    }
+  }
+
+  claim result.dropped.count_by_opinion.size == opinions.size
+
+  // An opinion that's reported to have lost nothing holds in full.
+  claim every at, opinion in opinions {
+    if result.dropped.count_by_opinion.get(at) == 0 { opinion.holds_in(result.tree) }
+  }
+
+  // What the tree says only depends on the ballots.
+  claim if agreed_tree(ballots_of(opinions)) returns tree {
+    every statement: Statement { result.tree.shows(statement) == tree.shows(statement) }
+  }
+
   agreed = agreed_tree(ballots_of(opinions))
   ranking = ranking_of(opinions)
   problem = Problem.in_order(opinions, ranking)
@@ -147,6 +198,19 @@ pub fn build_by_agreement(opinions: [Opinion]) -> Compromise {
   }
 
   compromise
+}
+
+// Reordering the opinions never changes which statements the tree satisfies. Those decide its
+// groups, and what each opinion loses.
+pub proof fn order_has_no_say(opinions: [Opinion], reordered: [Opinion], statement: Statement) {
+  require is_permutation(opinions, reordered)
+  claim if build_by_agreement(opinions) returns one {
+    if build_by_agreement(reordered) returns other {
+      one.tree.shows(statement) == other.tree.shows(statement)
+    }
+  }
+
+  ballots_ignore_order(opinions, reordered)
 }
 
 // Returns the opinions' indexes, from the most trusted down.

@@ -14,9 +14,45 @@ Ballot is Ordered
 
 // Returns them with the most trusted first, and otherwise in an order that their names decide.
 pub fn ballots_of(opinions: [Opinion]) -> List<Ballot> {
+  claim every opinion in opinions { Ballot.of(opinion) returns _ }
+  claim result.sorted(comes_before)
+  claim is_permutation(result, opinions.map(opinion => Ballot.of(opinion)))
+
   var ballots = opinions.map(opinion => Ballot.of(opinion))
-  ballots.sort_with((one, other) => other < one)
+  prove every a in ballots {
+    every b in ballots {
+      every c in ballots { are_in_one_order(a, b, c) }
+    }
+  } by {
+    ballots_are_ordered(a, b, c)
+  }
+
+  ballots.sort_with(comes_before)
   ballots
+}
+
+fn comes_before(one: Ballot, other: Ballot) -> Bool { other < one }
+
+spec fn are_in_one_order(a: Ballot, b: Ballot, c: Ballot) -> Bool {
+  not (comes_before(a, b) and comes_before(b, a))
+    and (not comes_before(a, c) or comes_before(a, b) or comes_before(b, c))
+}
+
+proof fn ballots_are_ordered(a: Ballot, b: Ballot, c: Ballot) { claim are_in_one_order(a, b, c) }
+
+pub proof fn ballots_ignore_order(opinions: [Opinion], reordered: [Opinion]) {
+  require is_permutation(opinions, reordered)
+  claim if ballots_of(opinions) returns some_order {
+    if ballots_of(reordered) returns other_order { identical(some_order, other_order) }
+  }
+
+  if ballots_of(opinions) returns one {
+    if ballots_of(reordered) returns other {
+      permutation_map(opinions, reordered, opinion => Ballot.of(opinion))
+      prove is_permutation(one, other)
+      permutation_sorted(one, other, comes_before)
+    }
+  }
 }
 
 fn Ballot.of(opinion: Opinion) -> Ballot {

@@ -116,8 +116,6 @@ pub fn Sieve.offer_all(edit self, constraints: [Constraint], first_batch_size: S
     match batch[0] {
       :outline(outline) => {
         @disputed_by_opinion[outline.opinion] = @keep_undisputed(outline)
-
-        // allow(may-not-terminate): the pieces are all triples, so this goes one level deep.
         @offer_in_pieces(outline, _ => false)
       }
       :triple(triple) => {
@@ -228,6 +226,7 @@ fn Sieve.are_alike(self, one: Triple, other: Triple) -> Bool {
 // Offers every statement of a tree that can't be kept whole. A few would imply the rest, but if one
 // of those few were dropped, what it implied could then lose to a less trusted statement.
 fn Sieve.offer_in_pieces(edit self, outline: Outline, is_kept: fn(Triple) -> Bool) {
+  // allow(may-not-terminate): the pieces are all triples, so this goes one level deep.
   outline.put_back(copy @disputed_by_opinion[outline.opinion], (present, next) => {
     var triples = List<Constraint>()
 
