@@ -48,7 +48,6 @@ pub proof fn ballots_ignore_order(opinions: [Opinion], reordered: [Opinion]) {
 
   if ballots_of(opinions) returns one {
     if ballots_of(reordered) returns other {
-      permutation_map(opinions, reordered, opinion => Ballot.of(opinion))
       prove is_permutation(one, other)
       permutation_sorted(one, other, comes_before)
     }

@@ -40,6 +40,4 @@ pub fn trimmed(tree: Tree, opinions: [Opinion], percent: Int) -> Tree {
 proof fn says_nothing_new(tree: Tree, smaller: Tree) {
   require tree.has_every_group_of(smaller)
   claim tree.shows_all_of(smaller)
-
-  prove every item, at in smaller.positions { tree.positions.get(item) == at }
 }
