@@ -4,6 +4,7 @@ import closeness { Branch, Opinion, Statement, Tangle, Tree, build, build_by_agr
 import random { Rng }
 import ./made_up { random_opinions, statements_of }
 import ./model { Fact, Groups, bits_of, fact_of, groups_of }
+import ./study { Study }
 
 fn any_opinions(edit rng: Rng) -> List<Opinion> {
   item_count = 3 + rng.below(8)
@@ -137,4 +138,21 @@ test "an opinion loses the same statements, whatever less trusted ones say" (see
   trusted = any_opinions(edit rng)
   weak = any_opinions(edit rng).map(opinion => Opinion { ..opinion, trust: opinion.trust - 3 })
   expect losses_of(weak + trusted)[weak.size..] == losses_of(trusted)
+}
+
+test "in larger studies too, neither order nor the least trusted change what's lost" {
+  set_time_limit(120s)
+  var rng = random.new(u64(each(0..3)))
+  var study = if each(true, false) {
+    Study.of_card_sorts(60, 20, edit rng)
+  } else {
+    Study.of_overlapping_trees(50, 16, edit rng)
+  }
+
+  study.add_guesses(100, edit rng)
+  ranked = study.opinions.sorted_by(opinion => -opinion.trust)
+  losses = losses_of(ranked)
+  expect losses_of(ranked.reversed()) == losses.reversed()
+  trusted = ranked.filter(opinion => opinion.trust > 0)
+  expect losses_of(trusted) == losses[..trusted.size]
 }
