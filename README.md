@@ -29,13 +29,62 @@ fn main() {
 
 demo/main.stet also walks the tree that it gets.
 
+## A study, from start to end
+When most people are equally trusted and everyone slips, let agreement decide. Then see how much support each group and item has, and trim away the groups that have too little.
+
+```stet
+import trees/closeness { Opinion, Tree }
+
+fn main() {
+  sorts = [
+    ("Ann", "((cat, dog), (whale, cod, eel))"),
+    ("Bo", "((cat, dog, whale), (cod, eel))"),
+    ("Cy", "((cat, dog, whale), (cod, eel))"),
+  ]
+  opinions = sorts.map(((author, piles)) => Opinion.tree(Tree.parse(piles), author))
+
+  agreed = closeness.build_by_agreement(opinions)
+  Console.print("{agreed.tree} drops {agreed.dropped.count_by_opinion}")
+  // (((cat, dog), whale), (cod, eel)) drops [4, 0, 0]
+
+  support = closeness.support(agreed.tree, opinions)
+  for group in support.groups {
+    Console.print("{group.items.join(" ")}: {group.backing} of {group.votes} votes")
+  }
+  // cat dog whale: 8 of 12 votes
+  // cat dog: 1 of 3 votes
+  // cod eel: 8 of 9 votes
+
+  for entry in support.items {
+    Console.print("{entry.item}: {entry.broken} of {entry.statements} broken")
+  }
+  // cat: 2 of 16 broken
+  // dog: 2 of 16 broken
+  // whale: 4 of 15 broken
+  // cod: 2 of 17 broken
+  // eel: 2 of 17 broken
+
+  Console.print("{closeness.trim(agreed.tree, opinions, 50)}")
+  // ((cat, dog, whale), (cod, eel))
+}
+```
+
+Ann is outvoted about the whale, though she came first. Nobody contradicts her group of cat and dog, so the tree has it. But only she backs it, so trimming removes it.
+
+**Agreement's tree needn't be the best of all trees.** Trust comes first, and within a trust a statement counts once for each opinion that makes it. No move of one item, into a group or beside a branch, would keep more statements of the lowest trust without costing a more trusted opinion one. A quite different tree might keep more. The order of the opinions has no say in the groups or in what's lost, and ties go by the items' names.
+
 ## Calls
 A *statement* says that two items are closer to each other than to a third. A tree *satisfies* it if some group has the two without the third. An answer makes one statement, and a partial tree makes all those that it satisfies.
+
+A group's *own* statements have their pair in two different children of it, and their odd one outside it but inside its parent. An opinion casts a *vote* on each whose three items it mentions, and the vote *backs* the group if the opinion makes that statement.
 
 | Call | What it does |
 |-|-|
 | `build(opinions)` | Returns a tree that satisfies every statement, or fails with a `Tangle`. That has the stuck `items`, and `citations` that each give a `statement`, its `author` and the index of its `opinion`. |
 | `build_dropping_conflicts(opinions)` | Returns a `tree`, and what was `dropped` to get it. A higher trust wins, and then the earlier opinion. |
+| `build_by_agreement(opinions)` | Returns the same two things. A higher trust wins, and then numbers decide. |
+| `support(tree, opinions)` | Returns `groups`, each with its `items`, `backing` and `votes`, with parents first and without the root. Also returns `items`, each with how many `statements` name that `item`, and how many of them are `broken`. It ignores trust, and statements about items that the tree lacks. The names are borrowed from the tree. |
+| `trim(tree, opinions, percent)` | Returns the tree with only its root, and the groups whose backing is more than that share of their votes. Each is judged once, on the tree as given. Fails with `InvalidPercentage` outside 0 to 100. |
 | `dropped.count()`, `.get(i)`, `.list()`, `.count_by_opinion` | Read the dropped statements. Large trees can lose millions, so count them before you list them. |
 | `Opinion.tree(tree)`, `Opinion.answer(a, b, odd: c)` | Make an opinion, with an optional `author` and `trust` (0 by default). To include items that nobody has placed, add a flat tree such as `(x, y, z)`. |
 | `Tree.parse(text)`, `"{tree}"` | Read and write a tree. Put a name in single quotes if it has any of `( ) , ; : [ ] '` or a line break, has a space at either end or is empty, with `''` for a quote. |
@@ -46,10 +95,13 @@ A *statement* says that two items are closer to each other than to a third. A tr
 ## What's proved
 The search isn't proved. Instead its answer is **checked on every call,** along with its reason for each statement that it drops, so a bug in it would cause a panic. It's proved that whatever passes those checks keeps these rules:
 - The tree from `build` satisfies every statement of every opinion.
-- The tree from either call has each item that was mentioned exactly once, and no others.
+- The tree from each of the three ways to build has each item that was mentioned exactly once, and no others.
 - `build` only fails when no tree could satisfy all the statements. The ones that it cites were made by the opinions that it names, and are enough to rule out every tree. The stuck items are just those of the cited statements, each listed once.
-- A statement is only given up if no tree satisfies it together with what's kept of its own opinion, of more trusted ones, and of equally trusted earlier ones. So an opinion loses nothing if one tree satisfies all the opinions that are at least as trusted as it is.
+- A statement is only given up if no tree satisfies it together with what's kept of its own opinion, of more trusted ones, and of equally trusted earlier ones. In agreement, equally trusted later ones count too. So an opinion loses nothing if one tree satisfies all the opinions that are at least as trusted as it is.
 - The dropped list has each statement that the tree breaks, once for each opinion that made it and with that opinion's author, and nothing else. It goes from the most trusted opinion down, with the earlier first among equals. `count`, `get` and `count_by_opinion` agree with the list, and every opinion has a count.
+- Reordering the opinions never changes which statements agreement's tree satisfies. Those decide its groups, and what each opinion loses.
+
+`trim` is proved to refuse just the percentages outside 0 to 100, and to keep every item, in order. It makes no new group, and keeps just the root and the groups whose counted backing is over the share. That relies on a check of each group, on every call. Counting the votes is only tested.
 
 These are proved of every tree, so those rules are about the tree that you see:
 - No two groups partly overlap, and `satisfies` is right. `statements` has just those that the tree satisfies.
@@ -60,18 +112,26 @@ These are proved of every tree, so those rules are about the tree that you see:
 - A tree's text shows the groups that a walk finds, each as a list of its children in parentheses.
 
 ## What's only tested
-The proofs are about calls that return, so it's only tested that the search finishes and passes its checks, and that reading its result doesn't panic. Those tests also judge the results again:
+The proofs are about calls that return, so it's only tested that the search finishes and passes its checks, and that reading its result doesn't panic. Those tests also judge the results of `build` and `build_dropping_conflicts` again:
 - On six items, against a search of all trees. That also tests that `build` makes no group that it could leave out.
 - With mixed trusts, against a plain model, on card sorts of 60 to 300 items, overlapping trees of 50 to 200, and 500 answers. The whole dropped list is compared, and the trust rule is tried on up to five of each opinion's losses.
 
 When a partial tree could lose either of two statements, the claims permit both. It's only tested that less trusted opinions have no say in that choice. The order of a result's branches is only tested too.
+
+Of agreement, these are only tested:
+- No move of one item helps, by trying every move on up to ten items.
+- Less trusted opinions have no say in what one loses, and nor do authors or the order of a partial tree's branches.
+- The tree is the one that `build` gives for the kept statements.
+- It finds the truth in noisy studies (test/noisy_studies.stet). From 50 people's piles of 100 items, with 15% placed at random, trimming at 50 gave the ten true piles in each of 150 trials. From 20,000 answers about 200 items, a tenth of them random, the tree had over 98% of the hidden one's statements in each of 500.
+
+`support` and `trim` are compared with a model that lists every statement, on up to 16 items.
 
 Examples and generated trees test that:
 - `Tree.parse`, `Tree.leaf` and `Tree.group` make the groups that you meant, and any name reads back as it was written.
 - `statements` lists none twice.
 
 ## Speed
-`build` takes time in proportion to the size of the opinions times the depth of the result. Dropping repeats that search for some conflicts, and can cost far more:
+`build` takes time in proportion to the size of the opinions times the depth of the result. `build_dropping_conflicts` repeats that search for some conflicts, and can cost far more:
 - It's slow when over a thousand items are widely disputed.
 - Every partial tree that has a conflict takes several searches, so twice as many such trees take about four times as long, however few the items are.
 - Each disputed item of a tree is weighed against every two others. That takes time, and often memory, in proportion to the square of the tree's size. One answer against a tree of 10,000 items can take 2 GB, and over 500 MB even if it costs the tree just one statement.
@@ -93,3 +153,22 @@ These times are from bench/main.stet, on one core of a machine whose speed varie
 | 2,000 people's piles of ten items in all, with 10% misplaced | 50 | 3 ms | 9.4 s |
 
 Some other deep trees take about five times as long to correct. test/speed.stet limits that for seven forms of tree.
+
+Agreement weighs moves in rounds, typically five to twenty. For a partial tree, a round takes time in proportion to the square of its size times the depth of the result, so a disputed tree that's very deep takes cubic time. Without conflicts there are no rounds, and three copies of a tree of 1,000,000 items take 9 s. Support and trimming always take time in proportion to the square of each opinion's size. These times are from the same program, with `agreement` as its last argument.
+
+| Opinions | Items | Agreement | Support | Trimming |
+|-|-:|-:|-:|-:|
+| 50 people's piles, with 15% misplaced | 100 | 0.8 s | 8 ms | 8 ms |
+| 20 people's piles, with 5% misplaced | 300 | 4.5 s | 25 ms | 26 ms |
+| 20 people's piles, with 5% misplaced | 1,000 | 93 s | 0.2 s | 0.2 s |
+| 2,000 people's piles of ten items in all, with 10% misplaced | 50 | 0.3 s | 8 ms | 8 ms |
+| 20,000 answers, a tenth of them random | 200 | 0.3 s | 7 ms | 6 ms |
+| 50,000 answers, a fifth of them random | 1,000 | 2.2 s | 20 ms | 20 ms |
+| 150,000 answers, a fifth of them random | 3,000 | 23 s | 48 ms | 48 ms |
+| 250,000 answers, five of them random | 5,000 | 21 s | 0.2 s | 0.2 s |
+| Three copies of one tree | 10,000 | 50 ms | 4 s | 4 s |
+| Two unrelated trees | 1,000 | 13 s | 20 ms | 27 ms |
+| A tree, and an answer that contradicts it | 10,000 | 55 s | 1.3 s | 1.4 s |
+| The deepest tree, and an answer that contradicts it | 3,000 | 51 s | 0.1 s | 0.1 s |
+
+The two unrelated trees, and the contradicted tree of 10,000, each take nearly 2 GB. Each trust has its own rounds, so those 2,000 people take 18 s if no two are equally trusted.
