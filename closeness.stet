@@ -257,6 +257,11 @@ pub fn trim(tree: Tree, opinions: [Opinion], percent: Int) -> Tree fails Invalid
     tree.has_every_group_of(result) and tree.shows_all_of(result)
   }
 
+  // That function's claims say which groups are left.
+  claim if succeeds {
+    if trimmed(tree, opinions, percent) returns expected { identical(result, expected) }
+  }
+
   if percent < 0 or percent > 100 { fail InvalidPercentage { percent } }
   trimmed(tree, opinions, percent)
 }
