@@ -1,8 +1,16 @@
 import ./numbered { division_of, outline_of, tree_of }
 import ./tree { Tree }
 
+// Agreement always starts a climb from a tree of all the items.
+type WrongItems {}
+
 fn climbed(start: Str, said: [Str], fixed: [Str] = []) -> Text? {
-  division = division_of(Tree.parse(start))
+  tree = Tree.parse(start)
+  for text in said + fixed {
+    if Set.of(Tree.parse(text).items) != Set.of(tree.items) { fail WrongItems {} }
+  }
+
+  division = division_of(tree)
   better = try climb(division, voters_of(said, division), voters_of(fixed, division))
   "{tree_of(better)}"
 }
