@@ -1,11 +1,11 @@
 # Notes
 
 ## Open questions about the spec
-None.
+- Should an item stay in the tree if only skipped answers name it? For now it does, since rule 2 says that no item is lost and it wasn't left out. So the one answer `ax|b`, leaving out x, gives `(a, b)`.
 
 ## Rules that must always hold
 1. The tree that `build` gives satisfies every answer, and every statement that any of my partial trees makes.
-2. Every tree that I get has each of my items exactly once, and nothing else.
+2. Every tree that I get has each of my items that I didn't leave out exactly once, and nothing else.
 3. I'm only told of a failure when no tree could satisfy all the statements.
 4. A failure blames only statements that were really made, and those alone are enough to rule out every tree.
 5. When I ask to drop conflicts, in either way, a statement is only given up if it can't hold together with kept statements that are at least as trusted.
@@ -14,6 +14,8 @@ None.
 8. Reordering my opinions never changes the groups that agreement gives, or what each opinion loses.
 9. Moving one item of agreement's tree, into any group or beside any branch, never keeps more statements of the lowest trust, unless it costs a more trusted opinion a statement. A statement counts once for each opinion that makes it.
 10. Trimming never makes a new group.
+11. A left-out item never appears in a tree, a failure or a dropped statement.
+12. A statement about a left-out item never causes a failure, and never costs anyone another statement. For the rules above, it was never made.
 
 ## Other rules
 - Items are compared byte for byte, so `Cat` and `cat` are two items. Any text is a name, even an empty one.
@@ -21,6 +23,7 @@ None.
 - A flat group, such as `(a, b, c)`, makes no statement about its members alone, so another opinion may divide it.
 - A group of one is just its member. No opinions give an empty tree, whose text is empty and which has no root.
 - A result's branches are in the order that their items were first mentioned. An answer mentions its pair in byte order, and then its odd one.
+- Items that only skipped answers name are the last branches of the root, in byte order.
 - A result has only the groups that the statements force at each division. Other trees may satisfy them too.
 - Trust isn't a vote: any number of less trusted opinions can't outweigh one. In `build_dropping_conflicts`, nor can equally trusted later ones. In neither way need the number of dropped statements be the least possible.
 - Where a partial tree could lose either of two statements, `build_dropping_conflicts` chooses from that tree and the opinions that outrank it. Writing the same groups in another order may change its choice.
