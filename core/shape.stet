@@ -182,6 +182,27 @@ pub fn Shape.with_only(self, is_kept: [Bool]) -> Shape {
   shape
 }
 
+// Returns the shape that's left when some leaves go. `kept_before` says how many are kept before
+// each position, and then how many in all.
+pub fn Shape.with_leaves(self, kept_before: [Size]) -> Shape {
+  require kept_before.size == @leaves.size + 1
+
+  var shape = Shape.new()
+  for next in @nodes {
+    rest = Node { ..next, start: kept_before[next.start], end: kept_before[next.end] }
+    if rest.start == rest.end { continue }
+
+    // A group that's left with one member is just that member, which was the last to be added.
+    if shape.nodes.last() is some(last) and last.start == rest.start and last.end == rest.end {
+      continue
+    }
+
+    if rest.end == rest.start + 1 { shape.add_leaf() } else { shape.enclose(rest) }
+  }
+
+  shape
+}
+
 // Joins the last few trees, which have to cover just this group's leaves.
 fn Shape.enclose(edit self, group: Node) {
   claim every start: Int {

@@ -1,6 +1,6 @@
 // A hierarchy of named items, which is both what users pass in and what they get back.
 
-part comparison, notation, walk, writing, proofs/walk, proofs/writing
+part comparison, notation, removal, walk, writing, proofs/walk, proofs/writing
 
 import scan
 import ./shape { Node, Shape }

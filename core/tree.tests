@@ -87,6 +87,20 @@ test "trees are only equal if they have the same groups in the same order" {
   expect Tree.parse("((a, b), c)") != Tree.parse(each("(a, b, c)", "(a, (b, c))", "((b, a), c)"))
 }
 
+test "without some items, a group of one is just its member and an empty group goes" {
+  (text, expected) = each(
+    ("((a, b, x), (c, d))", "((a, b), (c, d))"),
+    ("(((a, x), b), (y, c), d)", "((a, b), c, d)"),
+    ("(a, (x, y), (c, b))", "(a, (c, b))"),
+    ("((x, ((a, b), y)), c)", "((a, b), c)"),
+    ("(x, (a, (b, c)))", "(a, (b, c))"),
+    ("((x, a), y)", "a"),
+    ("(x, y)", ""),
+    ("", ""),
+  )
+  expect Tree.parse(text).without(Set<Text>.of(["x", "y"])) == Tree.parse(expected)
+}
+
 fn walked(branch: Branch) -> Text {
   children = branch.children()
   if children.is_empty() { branch.items()[0] } else { "({children.map(walked).join(", ")})" }
