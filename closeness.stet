@@ -12,7 +12,10 @@ import ./core/constraint { Problem }
 import ./core/divide { Group, divide }
 import ./core/dropped as dropped_module { dropped_of }
 import ./core/fairness { is_fair }
-import ./core/opinion as opinion_module { Peers, has_each_item_once, is_forced_out }
+import ./core/opinion as opinion_module {
+  Peers, has_each_item_once, has_each_other_item_once, is_forced_out,
+}
+import ./core/reading { Reading }
 import ./core/sieve { Selection, sift }
 import ./core/statement as statement_module
 import ./core/support as support_module { support_of }
@@ -37,16 +40,19 @@ pub type Tree = tree_module.Tree
 
 // Returns a tree that honors every opinion, or fails with the statements that make that impossible.
 // Trust plays no part. The search isn't proved, so either outcome is checked on every call.
-pub fn build(opinions: [Opinion]) -> Tree fails Tangle {
-  claim if succeeds { has_each_item_once(result, opinions) }
+//
+// Partial trees are read without the items in `leave_out`. An answer that names one is skipped,
+// though its other items are still in the tree.
+pub fn build(opinions: [Opinion], leave_out: [Str] = []) -> Tree fails Tangle {
+  claim if succeeds { has_each_other_item_once(result, opinions, leave_out) }
   claim if succeeds {
-    every opinion in opinions { opinion.holds_in(result) }
+    every opinion in opinions { opinion.holds_without(leave_out, result) }
   }
 
   // It only fails when no tree would do.
   claim if fails {
     every tree: Tree {
-      any opinion in opinions { not opinion.holds_in(tree) }
+      any opinion in opinions { not opinion.holds_without(leave_out, tree) }
     }
   }
 
@@ -59,13 +65,21 @@ pub fn build(opinions: [Opinion]) -> Tree fails Tangle {
   // The stuck group has each item of the cited statements once, and no others.
   claim if fails Tangle(tangle) { tangle.has_each_cited_item_once() }
 
-  problem = Problem.of(opinions)
-  division = divide(Group.of(problem.names.size, problem.constraints)) catch stuck {
-    fail checked_tangle(stuck.knot(), problem.names, opinions)
+  // A failure never names an item that's left out.
+  claim if fails Tangle(tangle) {
+    (every item in tangle.items { not leave_out.has(item) })
+      and every citation in tangle.citations { citation.statement.avoids(leave_out) }
   }
 
-  tree = checked_tree(division, problem.names, opinions)
-  if not opinions.all(opinion => opinion.is_honored_by(tree)) {
+  reading = Reading(opinions, leave_out)
+  remaining = reading.opinions()
+  problem = Problem.in_order(remaining, reading.heard)
+  division = divide(Group.of(problem.names.size, problem.constraints)) catch stuck {
+    fail checked_tangle(stuck.knot(), problem.names, remaining)
+  }
+
+  tree = checked_tree(division, problem.names, remaining)
+  if not remaining.all(opinion => opinion.is_honored_by(tree)) {
     panic("the search broke a statement")
   }
 

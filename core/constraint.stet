@@ -55,7 +55,8 @@ pub fn Problem.of(opinions: [Opinion]) -> Problem {
   Problem.in_order(opinions, List.filled_by(opinions.size, index => index))
 }
 
-// Numbers the items as they're first met, when the opinions are read in this order.
+// Numbers the items as they're first met, when the opinions are read in this order. One that isn't
+// listed gets an empty constraint, and the items that only such opinions name come last, by name.
 pub fn Problem.in_order(opinions: [Opinion], order: [Int]) -> Problem {
   var numbers = Map<Text, Item>()
   var constraints =
@@ -68,6 +69,11 @@ pub fn Problem.in_order(opinions: [Opinion], order: [Int]) -> Problem {
       :answer(_) =>
         :triple(Triple { first: items[0], second: items[1], odd: items[2], opinion: u32(index) })
     }
+  }
+
+  if order.size < opinions.size {
+    strays = opinions.flat_map(opinion => opinion.items().filter(name => not numbers.has(name)))
+    for name in strays.sorted() { _ = numbers.get_or_insert(name, Item(numbers.size)) }
   }
 
   Problem { names: numbers.keys(), constraints }

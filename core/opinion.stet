@@ -63,6 +63,12 @@ pub spec fn Opinion.holds_in(self, tree: Tree) -> Bool {
   }
 }
 
+pub spec fn Opinion.holds_without(self, leave_out: [Str], tree: Tree) -> Bool {
+  every statement: Statement {
+    if @makes(statement) and statement.avoids(leave_out) { tree.shows(statement) }
+  }
+}
+
 // Whether the tree has all of this opinion's items, and satisfies all of its statements.
 pub fn Opinion.is_honored_by(self, tree: Tree) -> Bool {
   claim if result { @holds_in(tree) }
@@ -70,6 +76,21 @@ pub fn Opinion.is_honored_by(self, tree: Tree) -> Bool {
   match @content {
     :tree(partial) => tree.honors(partial)
     :answer(answer) => tree.satisfies(answer)
+  }
+}
+
+internal fn Opinion.is_skipped(self, left_out: Set<Text>) -> Bool {
+  @content is :answer(answer)
+    and (left_out.has(answer.first) or left_out.has(answer.second) or left_out.has(answer.odd))
+}
+
+// A skipped answer becomes a flat group of its other items, which says nothing but loses none.
+internal fn Opinion.without(self, left_out: Set<Text>) -> Opinion {
+  match @content {
+    :tree(tree) => Opinion.tree(tree.without(left_out), @author, @trust)
+    :answer(_) if @is_skipped(left_out) =>
+      Opinion.tree(Tree.flat(@items().filter(item => not left_out.has(item))), @author, @trust)
+    :answer(_) => self
   }
 }
 
@@ -121,6 +142,14 @@ pub spec fn has_each_item_once(tree: Tree, opinions: [Opinion]) -> Bool {
   every item: Text {
     tree.items.count_of(item)
       == if any opinion in opinions { opinion.mentions(item) } { 1 } else { 0 }
+  }
+}
+
+// The same, but it has none of the items that are left out.
+pub spec fn has_each_other_item_once(tree: Tree, opinions: [Opinion], leave_out: [Str]) -> Bool {
+  every item: Text {
+    tree.items.count_of(item)
+      == Int(not leave_out.has(item) and any opinion in opinions { opinion.mentions(item) })
   }
 }
 

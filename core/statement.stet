@@ -12,6 +12,10 @@ pub spec fn Statement.mentions(self, item: Text) -> Bool {
   item == @first or item == @second or item == @odd
 }
 
+pub spec fn Statement.avoids(self, items: [Str]) -> Bool {
+  not (items.has(@first) or items.has(@second) or items.has(@odd))
+}
+
 Statement is Equal
 
 Statement is Shown {

@@ -79,6 +79,14 @@ pub fn Tree.group(members: [Tree]) -> Tree fails RepeatedItem {
   Tree.of_shape(shape, items)
 }
 
+// Returns the tree that has no group but its root. The items have to be distinct.
+internal fn Tree.flat(take items: List<Text>) -> Tree {
+  var shape = Shape.new()
+  for _ in items { shape.add_leaf() }
+  shape.join(items.size)
+  Tree.of_shape(shape, items) catch _ { panic("the items are distinct") }
+}
+
 pub fn Tree.has(self, item: Str) -> Bool { @positions.has(item) }
 
 // Whether the tree has all three items, and a group that has the pair without the odd one.

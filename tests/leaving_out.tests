@@ -1,0 +1,83 @@
+import closeness { Citation, Opinion, Statement, Tangle, Tree, build }
+
+fn partial(text: Str, author: Str = "") -> Opinion { Opinion.tree(Tree.parse(text), author) }
+
+// Each item is a letter, as in "ab|c".
+fn answer(text: Str, author: Str = "", trust: Int = 0) -> Opinion {
+  Opinion.answer(text[..1], text[1..2], text[3..], author, trust)
+}
+
+fn cited(text: Str, opinion: Size, author: Str = "") -> Citation {
+  Citation { statement: Statement(text[..1], text[1..2], text[3..]), opinion, author }
+}
+
+fn tangle_of(opinions: [Opinion], leave_out: [Str]) -> Tangle? {
+  _ = build(opinions, leave_out) catch tangle { return tangle }
+  none
+}
+
+fn expect_tree(opinions: [Opinion], leave_out: [Str], expected: Str) {
+  expect "{build(opinions, leave_out)}" == expected
+}
+
+fn disputing_x() -> List<Opinion> {
+  [partial("((a, b, x), (c, d))"), partial("((a, b), (c, d, x))")]
+}
+
+test "leaving out a disputed item ends the conflict" {
+  expect_tree(disputing_x(), ["x"], "((a, b), (c, d))")
+  expect_tree(disputing_x(), ["x", "z", "x"], "((a, b), (c, d))")
+}
+
+test "an empty list leaves nothing out, and nor does a name that's spelled differently" {
+  _ = build(disputing_x()) catch Tangle(tangle) {
+    expect tangle_of(disputing_x(), []) == tangle
+    expect tangle_of(disputing_x(), [each("X", " x", "")]) == tangle
+    return
+  }
+
+  panic("these opinions should conflict")
+}
+
+test "a group that's left with one member is just that member" {
+  expect_tree([partial("(((a, x), b), (y, c), d)")], ["x", "y"], "((a, b), c, d)")
+}
+
+fn four_people() -> List<Opinion> {
+  [
+    partial("((a, b), c, x)", "Ann"),
+    answer("ax|b", "Bo"),
+    answer("ac|b", "Cy"),
+    answer("ac|b", "Di"),
+  ]
+}
+
+test "a failure numbers the opinions as they were passed" {
+  tangle = tangle_of(four_people(), ["x"]) else panic("these opinions should conflict")
+  expect tangle.items.sorted() == ["a", "b", "c"]
+  citations = tangle.citations.sorted_by(citation => citation.opinion)
+  expect citations.size == 2 and citations[0] == cited("ab|c", 0, "Ann")
+  expect [cited("ac|b", 2, "Cy"), cited("ac|b", 3, "Di")].has(citations[1])
+}
+
+test "a skipped answer has no say in the order of the branches" {
+  expect_tree([answer("cx|a"), partial("((a, b), c)")], ["x"], "((a, b), c)")
+}
+
+test "items that only skipped answers name come last, in byte order" {
+  expect_tree([answer(each("ax|b", "bx|a", "ab|x"))], ["x"], "(a, b)")
+  expect_tree([answer("xy|a")], ["x", "y"], "a")
+  opinions = [answer("cf|x", trust: 9), partial("((e, d), b)"), answer("cx|a")]
+  expect_tree(opinions, ["x"], "((e, d), b, a, c, f)")
+}
+
+test "there may be one item left, or none" {
+  opinions = [each(partial("((a, b), c)"), answer("ab|c"))]
+  expect_tree(opinions, ["b", "c"], "a")
+  expect_tree(opinions, ["a", "b", "c"], "")
+  expect_tree([], ["a"], "")
+}
+
+test "the item with an empty name can be left out" {
+  expect_tree([partial("((a, ''), b)")], [""], "(a, b)")
+}
