@@ -92,14 +92,16 @@ pub data Compromise { tree: Tree, dropped: Dropped }
 // Returns a tree of all the items, whatever the opinions are. A statement is only dropped if no
 // tree satisfies it together with the kept statements that are at least as trusted. Of two opinions
 // with equal trust, the earlier one wins. The search isn't proved, so all of that is checked on
-// every call.
-pub fn build_dropping_conflicts(opinions: [Opinion]) -> Compromise {
-  claim has_each_item_once(result.tree, opinions)
+// every call. Items are left out as in `build`, and statements about them don't count as dropped.
+pub fn build_dropping_conflicts(opinions: [Opinion], leave_out: [Str] = []) -> Compromise {
+  claim has_each_other_item_once(result.tree, opinions, leave_out)
 
   // No statement is given up to keep a less trusted one.
   claim every at, opinion in opinions {
     every statement: Statement {
-      if opinion.makes(statement) and not result.tree.shows(statement) {
+      if opinion.makes(statement)
+          and statement.avoids(leave_out)
+          and not result.tree.shows(statement) {
         is_forced_out(statement, result.tree, opinions, at, :earlier)
       }
     }
@@ -108,18 +110,23 @@ pub fn build_dropping_conflicts(opinions: [Opinion]) -> Compromise {
   // Someone who agrees with everyone as trusted as they are loses nothing, whatever the rest say.
   claim every opinion in opinions {
     every tree: Tree {
-      if every other in opinions { other.trust < opinion.trust or other.holds_in(tree) } {
-        opinion.holds_in(result.tree)
+      if every other in opinions {
+        other.trust < opinion.trust or other.holds_without(leave_out, tree)
+      } {
+        opinion.holds_without(leave_out, result.tree)
       }
     }
   }
 
   // The list has each statement that the tree breaks, once for each opinion that made it, and
-  // nothing else.
+  // nothing else. A statement about an item that's left out isn't listed.
   claim if result.dropped.list() returns list {
     every citation: Citation {
-      list.count_of(citation)
-        == Int(citation.is_from(opinions) and not result.tree.shows(citation.statement))
+      list.count_of(citation) == Int(
+        citation.is_from(opinions)
+          and citation.statement.avoids(leave_out)
+          and not result.tree.shows(citation.statement)
+      )
     }
   }
 
@@ -135,15 +142,19 @@ pub fn build_dropping_conflicts(opinions: [Opinion]) -> Compromise {
 
   claim result.dropped.count_by_opinion.size == opinions.size
 
-  // An opinion that's reported to have lost nothing holds in full.
+  // An opinion that's reported to have lost nothing holds in full, but for what's left out.
   claim every at, opinion in opinions {
-    if result.dropped.count_by_opinion.get(at) == 0 { opinion.holds_in(result.tree) }
+    if result.dropped.count_by_opinion.get(at) == 0 {
+      opinion.holds_without(leave_out, result.tree)
+    }
   }
 
-  ranking = ranking_of(opinions)
-  problem = Problem.in_order(opinions, ranking)
+  reading = Reading(opinions, leave_out)
+  remaining = reading.opinions()
+  ranking = ranking_of(opinions, reading.heard)
+  problem = Problem.in_order(remaining, ranking)
   selection = sift(ranking.map(index => problem.constraints[index]))
-  checked_compromise(selection, problem, opinions, :earlier)
+  checked_compromise(selection, problem, remaining, :earlier)
 }
 
 // Returns a tree of all the items, where trust comes first and then numbers decide. No move of one
@@ -202,7 +213,7 @@ pub fn build_by_agreement(opinions: [Opinion]) -> Compromise {
   }
 
   agreed = agreed_tree(ballots_of(opinions))
-  ranking = ranking_of(opinions)
+  ranking = ranking_of(opinions, List.filled_by(opinions.size, index => Int(index)))
   problem = Problem.in_order(opinions, ranking)
   ranked = ranking.map(index => problem.constraints[index])
   selection = sift_toward(agreed, ranked, problem.names, opinions)
@@ -227,11 +238,10 @@ pub proof fn order_has_no_say(opinions: [Opinion], reordered: [Opinion], stateme
   ballots_ignore_order(opinions, reordered)
 }
 
-// Returns the opinions' indexes, from the most trusted down.
-fn ranking_of(opinions: [Opinion]) -> List<Int> {
-  var ranking = List.filled_by(opinions.size, index => Int(index))
-  ranking.sort_with((a, b) => opinions[a].trust > opinions[b].trust)
-  ranking
+// Returns some opinions' indexes, from the most trusted down.
+fn ranking_of(opinions: [Opinion], take indexes: List<Int>) -> List<Int> {
+  indexes.sort_with((a, b) => opinions[a].trust > opinions[b].trust)
+  indexes
 }
 
 fn checked_compromise(

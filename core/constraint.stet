@@ -79,12 +79,14 @@ pub fn Problem.in_order(opinions: [Opinion], order: [Int]) -> Problem {
   Problem { names: numbers.keys(), constraints }
 }
 
+// Any that no constraint mentions come last.
 pub fn Problem.items_as_mentioned(self) -> List<Item> {
   var items = Set<Item>()
   for constraint in @constraints {
     constraint.each_item(item => { items.add(item) })
   }
 
+  for item in items.size..@names.size { items.add(Item(item)) }
   items.keys()
 }
 

@@ -1,4 +1,4 @@
-import closeness { Citation, Opinion, Statement, Tangle, Tree, build }
+import closeness { Citation, Opinion, Statement, Tangle, Tree, build, build_dropping_conflicts }
 
 fn partial(text: Str, author: Str = "") -> Opinion { Opinion.tree(Tree.parse(text), author) }
 
@@ -16,8 +16,12 @@ fn tangle_of(opinions: [Opinion], leave_out: [Str]) -> Tangle? {
   none
 }
 
+// Every way to build gives this tree, and drops nothing.
 fn expect_tree(opinions: [Opinion], leave_out: [Str], expected: Str) {
   expect "{build(opinions, leave_out)}" == expected
+  compromise = build_dropping_conflicts(opinions, leave_out)
+  expect "{compromise.tree}" == expected and compromise.dropped.list().is_empty()
+  expect compromise.dropped.count_by_opinion == List.filled(opinions.size, Size(0))
 }
 
 fn disputing_x() -> List<Opinion> {
@@ -58,6 +62,21 @@ test "a failure numbers the opinions as they were passed" {
   citations = tangle.citations.sorted_by(citation => citation.opinion)
   expect citations.size == 2 and citations[0] == cited("ab|c", 0, "Ann")
   expect [cited("ac|b", 2, "Cy"), cited("ac|b", 3, "Di")].has(citations[1])
+}
+
+test "what's dropped is numbered as the opinions were passed" {
+  compromise = build_dropping_conflicts(four_people(), leave_out: ["x"])
+  expect "{compromise.tree}" == "((a, b), c)"
+  expect compromise.dropped.list() == [cited("ac|b", 2, "Cy"), cited("ac|b", 3, "Di")]
+  expect compromise.dropped.count_by_opinion == [0, 0, 1, 1]
+}
+
+test "a trusted answer that's skipped costs nobody a statement" {
+  opinions = [partial("((a, b), (c, x))"), answer("ax|b", trust: 9), answer("bc|a", trust: 1)]
+  compromise = build_dropping_conflicts(opinions, ["x"])
+  expect "{compromise.tree}" == "(a, (b, c))"
+  expect compromise.dropped.list() == [cited("ab|c", 0)]
+  expect compromise.dropped.count_by_opinion == [1, 0, 0]
 }
 
 test "a skipped answer has no say in the order of the branches" {
