@@ -12,10 +12,8 @@ import ./core/constraint { Problem }
 import ./core/divide { Group, divide }
 import ./core/dropped as dropped_module { dropped_of }
 import ./core/fairness { is_fair }
-import ./core/opinion as opinion_module {
-  Peers, has_each_item_once, has_each_other_item_once, is_forced_out,
-}
-import ./core/reading { Reading }
+import ./core/opinion as opinion_module { Peers, has_each_other_item_once, is_forced_out }
+import ./core/reading { Reading, set_of }
 import ./core/sieve { Selection, sift }
 import ./core/statement as statement_module
 import ./core/support as support_module { support_of }
@@ -160,13 +158,16 @@ pub fn build_dropping_conflicts(opinions: [Opinion], leave_out: [Str] = []) -> C
 // Returns a tree of all the items, where trust comes first and then numbers decide. No move of one
 // item keeps more of the least trusted statements, unless it breaks a more trusted one that's kept.
 // The order of the opinions has no say in the groups. It needn't be the best of all trees.
-pub fn build_by_agreement(opinions: [Opinion]) -> Compromise {
-  claim has_each_item_once(result.tree, opinions)
+// Items are left out as in `build_dropping_conflicts`.
+pub fn build_by_agreement(opinions: [Opinion], leave_out: [Str] = []) -> Compromise {
+  claim has_each_other_item_once(result.tree, opinions, leave_out)
 
   // No statement is given up to keep a less trusted one.
   claim every at, opinion in opinions {
     every statement: Statement {
-      if opinion.makes(statement) and not result.tree.shows(statement) {
+      if opinion.makes(statement)
+          and statement.avoids(leave_out)
+          and not result.tree.shows(statement) {
         is_forced_out(statement, result.tree, opinions, at, :earlier_or_later)
       }
     }
@@ -175,18 +176,23 @@ pub fn build_by_agreement(opinions: [Opinion]) -> Compromise {
   // Someone who agrees with everyone as trusted as they are loses nothing, whatever the rest say.
   claim every opinion in opinions {
     every tree: Tree {
-      if every other in opinions { other.trust < opinion.trust or other.holds_in(tree) } {
-        opinion.holds_in(result.tree)
+      if every other in opinions {
+        other.trust < opinion.trust or other.holds_without(leave_out, tree)
+      } {
+        opinion.holds_without(leave_out, result.tree)
       }
     }
   }
 
   // The list has each statement that the tree breaks, once for each opinion that made it, and
-  // nothing else.
+  // nothing else. A statement about an item that's left out isn't listed.
   claim if result.dropped.list() returns list {
     every citation: Citation {
-      list.count_of(citation)
-        == Int(citation.is_from(opinions) and not result.tree.shows(citation.statement))
+      list.count_of(citation) == Int(
+        citation.is_from(opinions)
+          and citation.statement.avoids(leave_out)
+          and not result.tree.shows(citation.statement)
+      )
     }
   }
 
@@ -202,22 +208,26 @@ pub fn build_by_agreement(opinions: [Opinion]) -> Compromise {
 
   claim result.dropped.count_by_opinion.size == opinions.size
 
-  // An opinion that's reported to have lost nothing holds in full.
+  // An opinion that's reported to have lost nothing holds in full, but for what's left out.
   claim every at, opinion in opinions {
-    if result.dropped.count_by_opinion.get(at) == 0 { opinion.holds_in(result.tree) }
+    if result.dropped.count_by_opinion.get(at) == 0 {
+      opinion.holds_without(leave_out, result.tree)
+    }
   }
 
   // What the tree says only depends on the ballots.
-  claim if agreed_tree(ballots_of(opinions)) returns tree {
+  claim if agreed_tree(ballots_of(opinions, set_of(leave_out))) returns tree {
     every statement: Statement { result.tree.shows(statement) == tree.shows(statement) }
   }
 
-  agreed = agreed_tree(ballots_of(opinions))
-  ranking = ranking_of(opinions, List.filled_by(opinions.size, index => Int(index)))
-  problem = Problem.in_order(opinions, ranking)
+  agreed = agreed_tree(ballots_of(opinions, set_of(leave_out)))
+  reading = Reading(opinions, leave_out)
+  remaining = reading.opinions()
+  ranking = ranking_of(opinions, reading.heard)
+  problem = Problem.in_order(remaining, ranking)
   ranked = ranking.map(index => problem.constraints[index])
   selection = sift_toward(agreed, ranked, problem.names, opinions)
-  compromise = checked_compromise(selection, problem, opinions, :earlier_or_later)
+  compromise = checked_compromise(selection, problem, remaining, :earlier_or_later)
   if not (compromise.tree.honors(agreed) and agreed.honors(compromise.tree)) {
     panic("the search strayed from the agreed tree")
   }
@@ -235,7 +245,24 @@ pub proof fn order_has_no_say(opinions: [Opinion], reordered: [Opinion], stateme
     }
   }
 
-  ballots_ignore_order(opinions, reordered)
+  order_has_no_say_without([], opinions, reordered, statement)
+}
+
+// The same holds when some items are left out.
+pub proof fn order_has_no_say_without(
+  leave_out: [Str],
+  opinions: [Opinion],
+  reordered: [Opinion],
+  statement: Statement,
+) {
+  require is_permutation(opinions, reordered)
+  claim if build_by_agreement(opinions, leave_out) returns one {
+    if build_by_agreement(reordered, leave_out) returns other {
+      one.tree.shows(statement) == other.tree.shows(statement)
+    }
+  }
+
+  ballots_ignore_order(opinions, reordered, set_of(leave_out))
 }
 
 // Returns some opinions' indexes, from the most trusted down.

@@ -14,8 +14,9 @@ import ./tree { Tree }
 // The search only sees ballots, so the order of the opinions can't affect it.
 pub fn agreed_tree(ballots: [Ballot]) -> Tree {
   problem = problem_of(ballots)
-  sieve = sift_levels(problem.constraints, at => ballots[at].trust, vote)
-  division = sieve.ledger.division
+  heard = problem.constraints[..ballots.count(ballot => ballot.is_heard)]
+  sieve = sift_levels(heard, at => ballots[at].trust, vote)
+  division = sieve.ledger.division.arranged(List.filled_by(problem.names.size, item => Item(item)))
   Tree.of_shape(division.shape, division.items.map(item => problem.names[item])) catch _ {
     panic("the search repeated an item")
   }

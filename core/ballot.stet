@@ -8,17 +8,19 @@ import ./statement { Statement }
 import ./tree { Tree }
 
 // The items and heights of an outline. An answer has no heights, and its odd one comes last.
-pub data Ballot { trust: Int, names: List<Text>, heights: List<u32> }
+// A skipped answer's ballot isn't heard, and only serves to bring its other items into the tree.
+pub data Ballot { is_heard: Bool = true, trust: Int, names: List<Text>, heights: List<u32> }
 
 Ballot is Ordered
 
 // Returns them with the most trusted first, and otherwise in an order that their names decide.
-pub fn ballots_of(opinions: [Opinion]) -> List<Ballot> {
-  claim every opinion in opinions { Ballot.of(opinion) returns _ }
+// Those that aren't heard come after all the rest.
+pub fn ballots_of(opinions: [Opinion], left_out: Set<Text>) -> List<Ballot> {
+  claim every opinion in opinions { Ballot.without(opinion, left_out) returns _ }
   claim result.sorted(comes_before)
-  claim is_permutation(result, opinions.map(opinion => Ballot.of(opinion)))
+  claim is_permutation(result, opinions.map(opinion => Ballot.without(opinion, left_out)))
 
-  var ballots = opinions.map(opinion => Ballot.of(opinion))
+  var ballots = opinions.map(opinion => Ballot.without(opinion, left_out))
   prove every a in ballots {
     every b in ballots {
       every c in ballots { are_in_one_order(a, b, c) }
@@ -40,18 +42,23 @@ spec fn are_in_one_order(a: Ballot, b: Ballot, c: Ballot) -> Bool {
 
 proof fn ballots_are_ordered(a: Ballot, b: Ballot, c: Ballot) { claim are_in_one_order(a, b, c) }
 
-pub proof fn ballots_ignore_order(opinions: [Opinion], reordered: [Opinion]) {
+pub proof fn ballots_ignore_order(opinions: [Opinion], reordered: [Opinion], left_out: Set<Text>) {
   require is_permutation(opinions, reordered)
-  claim if ballots_of(opinions) returns some_order {
-    if ballots_of(reordered) returns other_order { identical(some_order, other_order) }
+  claim if ballots_of(opinions, left_out) returns some_order {
+    if ballots_of(reordered, left_out) returns other_order { identical(some_order, other_order) }
   }
 
-  if ballots_of(opinions) returns one {
-    if ballots_of(reordered) returns other {
+  if ballots_of(opinions, left_out) returns one {
+    if ballots_of(reordered, left_out) returns other {
       prove is_permutation(one, other)
       permutation_sorted(one, other, comes_before)
     }
   }
+}
+
+fn Ballot.without(opinion: Opinion, left_out: Set<Text>) -> Ballot {
+  if left_out.is_empty() { return Ballot.of(opinion) }
+  Ballot { ..Ballot.of(opinion.without(left_out)), is_heard: not opinion.is_skipped(left_out) }
 }
 
 fn Ballot.of(opinion: Opinion) -> Ballot {

@@ -8,7 +8,7 @@ test "a ballot doesn't show who wrote an opinion, or how" {
 
 test "ballots are in one order, with the most trusted first" {
   opinions = [partial("(a, b, c)", -1), partial("((a, b), c)", -1), partial("", 2), partial("z")]
-  expect ballots_of(opinions) == ballots_of(opinions.reversed())
-  expect ballots_of(opinions).map(ballot => ballot.trust) == [2, 0, -1, -1]
-  expect problem_of(ballots_of(opinions)).names == ["z", "a", "b", "c"]
+  expect ballots_of(opinions, Set()) == ballots_of(opinions.reversed(), Set())
+  expect ballots_of(opinions, Set()).map(ballot => ballot.trust) == [2, 0, -1, -1]
+  expect problem_of(ballots_of(opinions, Set())).names == ["z", "a", "b", "c"]
 }

@@ -15,7 +15,7 @@ pub fn Reading.new(given: [Opinion], leave_out: [Str]) -> Reading {
   var heard = List.filled_by(given.size, index => Int(index))
   if leave_out.is_empty() { return Reading { given, reduced: none, heard } }
 
-  left_out = Set.of(leave_out.map(name => Text(name)))
+  left_out = set_of(leave_out)
   heard.retain(index => not given[index].is_skipped(left_out))
   Reading { given, reduced: given.map(opinion => opinion.without(left_out)), heard }
 }
@@ -24,3 +24,5 @@ pub fn Reading.new(given: [Opinion], leave_out: [Str]) -> Reading {
 pub fn Reading.opinions(self) -> [Opinion] {
   if @reduced is some(reduced) { reduced } else { @given }
 }
+
+pub fn set_of(names: [Str]) -> Set<Text> { Set.of(names.map(name => Text(name))) }

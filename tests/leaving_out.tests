@@ -1,4 +1,7 @@
-import closeness { Citation, Opinion, Statement, Tangle, Tree, build, build_dropping_conflicts }
+import closeness {
+  Citation, Compromise, Opinion, Statement, Tangle, Tree, build, build_by_agreement,
+  build_dropping_conflicts,
+}
 
 fn partial(text: Str, author: Str = "") -> Opinion { Opinion.tree(Tree.parse(text), author) }
 
@@ -16,12 +19,17 @@ fn tangle_of(opinions: [Opinion], leave_out: [Str]) -> Tangle? {
   none
 }
 
+fn both_compromises(opinions: [Opinion], leave_out: [Str]) -> List<Compromise> {
+  [build_dropping_conflicts(opinions, leave_out), build_by_agreement(opinions, leave_out)]
+}
+
 // Every way to build gives this tree, and drops nothing.
 fn expect_tree(opinions: [Opinion], leave_out: [Str], expected: Str) {
   expect "{build(opinions, leave_out)}" == expected
-  compromise = build_dropping_conflicts(opinions, leave_out)
-  expect "{compromise.tree}" == expected and compromise.dropped.list().is_empty()
-  expect compromise.dropped.count_by_opinion == List.filled(opinions.size, Size(0))
+  for compromise in both_compromises(opinions, leave_out) {
+    expect "{compromise.tree}" == expected and compromise.dropped.list().is_empty()
+    expect compromise.dropped.count_by_opinion == List.filled(opinions.size, Size(0))
+  }
 }
 
 fn disputing_x() -> List<Opinion> {
@@ -69,11 +77,16 @@ test "what's dropped is numbered as the opinions were passed" {
   expect "{compromise.tree}" == "((a, b), c)"
   expect compromise.dropped.list() == [cited("ac|b", 2, "Cy"), cited("ac|b", 3, "Di")]
   expect compromise.dropped.count_by_opinion == [0, 0, 1, 1]
+
+  agreed = build_by_agreement(four_people(), leave_out: ["x"])
+  expect "{agreed.tree}" == "((a, c), b)"
+  expect agreed.dropped.list() == [cited("ab|c", 0, "Ann")]
+  expect agreed.dropped.count_by_opinion == [1, 0, 0, 0]
 }
 
 test "a trusted answer that's skipped costs nobody a statement" {
   opinions = [partial("((a, b), (c, x))"), answer("ax|b", trust: 9), answer("bc|a", trust: 1)]
-  compromise = build_dropping_conflicts(opinions, ["x"])
+  compromise = both_compromises(opinions, ["x"])[each(0, 1)]
   expect "{compromise.tree}" == "(a, (b, c))"
   expect compromise.dropped.list() == [cited("ab|c", 0)]
   expect compromise.dropped.count_by_opinion == [1, 0, 0]
