@@ -13,7 +13,7 @@ import ./core/divide { Group, divide }
 import ./core/dropped as dropped_module { dropped_of }
 import ./core/fairness { is_fair }
 import ./core/opinion as opinion_module { Peers, has_each_other_item_once, is_forced_out }
-import ./core/reading { Reading, set_of }
+import ./core/reading { Reading, forces_out_no_more, set_of }
 import ./core/sieve { Selection, sift }
 import ./core/statement as statement_module
 import ./core/support as support_module { support_of }
@@ -152,7 +152,9 @@ pub fn build_dropping_conflicts(opinions: [Opinion], leave_out: [Str] = []) -> C
   ranking = ranking_of(opinions, reading.heard)
   problem = Problem.in_order(remaining, ranking)
   selection = sift(ranking.map(index => problem.constraints[index]))
-  checked_compromise(selection, problem, remaining, :earlier)
+  compromise = checked_compromise(selection, problem, remaining, :earlier)
+  proof forces_out_no_more(remaining, opinions, leave_out, compromise.tree, :earlier)
+  compromise
 }
 
 // Returns a tree of all the items, where trust comes first and then numbers decide. No move of one
@@ -228,6 +230,7 @@ pub fn build_by_agreement(opinions: [Opinion], leave_out: [Str] = []) -> Comprom
   ranked = ranking.map(index => problem.constraints[index])
   selection = sift_toward(agreed, ranked, problem.names, opinions)
   compromise = checked_compromise(selection, problem, remaining, :earlier_or_later)
+  proof forces_out_no_more(remaining, opinions, leave_out, compromise.tree, :earlier_or_later)
   if not (compromise.tree.honors(agreed) and agreed.honors(compromise.tree)) {
     panic("the search strayed from the agreed tree")
   }
@@ -271,12 +274,49 @@ fn ranking_of(opinions: [Opinion], take indexes: List<Int>) -> List<Int> {
   indexes
 }
 
+// It claims of the remaining opinions what its callers claim of the ones that they were given.
 fn checked_compromise(
   take selection: Selection,
   problem: Problem,
   opinions: [Opinion],
   peers: Peers,
 ) -> Compromise {
+  claim every at, opinion in opinions {
+    every statement: Statement {
+      if opinion.makes(statement) and not result.tree.shows(statement) {
+        is_forced_out(statement, result.tree, opinions, at, peers)
+      }
+    }
+  }
+
+  claim every opinion in opinions {
+    every tree: Tree {
+      if every other in opinions { other.trust < opinion.trust or other.holds_in(tree) } {
+        opinion.holds_in(result.tree)
+      }
+    }
+  }
+
+  claim if result.dropped.list() returns list {
+    every citation: Citation {
+      list.count_of(citation)
+        == Int(citation.is_from(opinions) and not result.tree.shows(citation.statement))
+    }
+  }
+
+  claim if result.dropped.list() returns list {
+    every at in 1..list.size {
+      opinions.get(list[at - 1].opinion) is some(ahead)
+        and opinions.get(list[at].opinion) is some(behind)
+        and ahead.trust >= behind.trust
+        and (ahead.trust > behind.trust or list[at - 1].opinion <= list[at].opinion)
+    }
+  }
+
+  claim every at, opinion in opinions {
+    if result.dropped.count_by_opinion.get(at) == 0 { opinion.holds_in(result.tree) }
+  }
+
   Selection { ledger, disputed_by_opinion } = take selection
   division = ledger.division.arranged(problem.items_as_mentioned())
   tree = checked_tree(division, problem.names, opinions)

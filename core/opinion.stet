@@ -80,12 +80,20 @@ pub fn Opinion.is_honored_by(self, tree: Tree) -> Bool {
 }
 
 internal fn Opinion.is_skipped(self, left_out: Set<Text>) -> Bool {
-  @content is :answer(answer)
-    and (left_out.has(answer.first) or left_out.has(answer.second) or left_out.has(answer.odd))
+  @content is :answer(answer) and answer.names_any(left_out)
 }
 
 // A skipped answer becomes a flat group of its other items, which says nothing but loses none.
 internal fn Opinion.without(self, left_out: Set<Text>) -> Opinion {
+  claim result.author == @author and result.trust == @trust
+  claim every item: Text {
+    result.mentions(item) == (@mentions(item) and not left_out.has(item))
+  }
+
+  claim every statement: Statement {
+    result.makes(statement) == (@makes(statement) and not statement.names_any(left_out))
+  }
+
   match @content {
     :tree(tree) => Opinion.tree(tree.without(left_out), @author, @trust)
     :answer(_) if @is_skipped(left_out) =>

@@ -15,6 +15,11 @@ pub spec fn Node.is_group(self, start: Int, end: Int) -> Bool {
   @start == start and @end == end and end - start > 1
 }
 
+// Whether the node's kept leaves end up at just these positions, and there's more than one.
+pub spec fn Node.shrinks_to(self, start: Int, end: Int, kept_before: [Size]) -> Bool {
+  kept_before.get(@start) == start and kept_before.get(@end) == end and end - start > 1
+}
+
 pub spec fn Node.contains(self, other: Node) -> Bool { @start <= other.start and other.end <= @end }
 
 spec fn Node.surrounds(self, other: Node) -> Bool { @contains(other) and not other.contains(self) }
@@ -186,9 +191,22 @@ pub fn Shape.with_only(self, is_kept: [Bool]) -> Shape {
 // each position, and then how many in all.
 pub fn Shape.with_leaves(self, kept_before: [Size]) -> Shape {
   require kept_before.size == @leaves.size + 1
+  claim every start: Int {
+    every end: Int {
+      result.has_group(start, end)
+        == any node in @nodes { node.shrinks_to(start, end, kept_before) }
+    }
+  }
 
   var shape = Shape.new()
-  for next in @nodes {
+  for done, next in @nodes {
+    invariant every start: Int {
+      every end: Int {
+        shape.has_group(start, end)
+          == any at in 0..done { @nodes[at].shrinks_to(start, end, kept_before) }
+      }
+    }
+
     rest = Node { ..next, start: kept_before[next.start], end: kept_before[next.end] }
     if rest.start == rest.end { continue }
 

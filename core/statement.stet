@@ -45,6 +45,10 @@ pub fn Statement.new(first: Str, second: Str, odd: Str) -> Statement fails Repea
   Statement { first, second, odd }
 }
 
+internal fn Statement.names_any(self, items: Set<Text>) -> Bool {
+  items.has(@first) or items.has(@second) or items.has(@odd)
+}
+
 // For three items that come from one tree or statement.
 internal fn Statement.of_distinct(first: Str, second: Str, odd: Str) -> Statement {
   require first != second, first != odd, second != odd

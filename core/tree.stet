@@ -1,6 +1,6 @@
 // A hierarchy of named items, which is both what users pass in and what they get back.
 
-part comparison, notation, removal, walk, writing, proofs/walk, proofs/writing
+part comparison, notation, removal, walk, writing, proofs/removal, proofs/walk, proofs/writing
 
 import scan
 import ./shape { Node, Shape }
@@ -81,8 +81,16 @@ pub fn Tree.group(members: [Tree]) -> Tree fails RepeatedItem {
 
 // Returns the tree that has no group but its root. The items have to be distinct.
 internal fn Tree.flat(take items: List<Text>) -> Tree {
+  claim result.items == old items
+  claim every statement: Statement { not result.shows(statement) }
+
   var shape = Shape.new()
-  for _ in items { shape.add_leaf() }
+  for _ in items {
+    invariant every node in shape.nodes { node.end == node.start + 1 }
+
+    shape.add_leaf()
+  }
+
   shape.join(items.size)
   Tree.of_shape(shape, items) catch _ { panic("the items are distinct") }
 }
