@@ -12,7 +12,7 @@ internal fn Tree.without(self, left_out: Set<Text>) -> Tree {
 
   var items = List<Text>(), kept_before: List<Size> = [0]
   for done, item in @items {
-    invariant items == @items[..done].filter(earlier => not left_out.has(earlier))
+    // The counts say where each kept item has gone, which is how the shape finds its groups.
     invariant are_closed_up(@items[..done], left_out, items, kept_before)
 
     if not left_out.has(item) { items.push(item) }

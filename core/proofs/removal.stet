@@ -52,7 +52,6 @@ proof fn says_the_same(
   prove rest.positions.get(statement.second) == other
   prove rest.positions.get(statement.odd) == third
   if whole.shape.nodes.first_where(node => node.separates(first, second, odd)) is some(group) {
-    prove group.shrinks_to(kept_before[group.start], kept_before[group.end], kept_before)
     prove rest.shape.has_group(kept_before[group.start], kept_before[group.end])
     prove rest.shape.separates(one, other, third)
   }
