@@ -20,12 +20,27 @@ fn chain(depth: Size) -> Text {
   "(".repeat(depth) + "((a, b), c)" + List.filled_by(depth, item => ", {item})").join("")
 }
 
+fn check_leaving_out(text: Str, leave_out: [Str], expected_text: Str) {
+  (opinions, expected) = ([Opinion.tree(Tree.parse(text))], Tree.parse(expected_text))
+  trees = [
+    build(opinions, leave_out),
+    build_dropping_conflicts(opinions, leave_out).tree,
+    build_by_agreement(opinions, leave_out).tree,
+  ]
+  if trees.any(tree => tree != expected) { panic("leaving items out changed the rest of a tree") }
+}
+
 fn main() {
   for text in [balanced(0, 100_000), chain(3000)] {
     tree = Tree.parse(text)
     if build([Opinion.tree(tree)]) != tree { panic("a tree didn't come back as it was") }
     if build_by_agreement([Opinion.tree(tree)]).tree != tree { panic("agreement changed a tree") }
   }
+
+  second_half = List.filled_by(50_000, at => "{50_000 + at}")
+  check_leaving_out(balanced(0, 100_000), second_half, balanced(0, 50_000))
+  top = List.filled_by(97_000, at => "{3000 + at}")
+  check_leaving_out(chain(100_000), top, chain(3000))
 
   for text in [balanced(0, 3000), chain(3000)] {
     tree = Tree.parse(text)

@@ -1,6 +1,6 @@
 // Checks that agreement finds the truth in studies where everyone slips, and how long that takes.
 
-import closeness { Opinion, Statement, Tree, build_by_agreement, trim }
+import closeness { Opinion, Statement, Tree, build_by_agreement, support, trim }
 import random { Rng }
 import unix { Process }
 
@@ -30,6 +30,25 @@ fn check_card_sort(edit rng: Rng) {
   tree = trim(build_by_agreement(opinions).tree, opinions, 50)
   if cpu_time() - start > time_limit { panic("a card sort took {cpu_time() - start}") }
   if not (tree.honors(truth) and truth.honors(tree)) { panic("these aren't the piles: {tree}") }
+}
+
+// Someone sorts 60 clear cards into 6 piles, and puts each vague one in any of them.
+fn piles_with(vague: [Text], edit rng: Rng) -> Tree {
+  var sorted = List.filled(6, List<Tree>())
+  for item in 0..60 { sorted[item % 6].push(Tree.leaf("{item}")) }
+  for item in vague { sorted[rng.below(6)].push(Tree.leaf(item)) }
+  Tree.group(sorted.map(pile => Tree.group(pile)))
+}
+
+// Support finds the vague cards, and building again without them gives the true piles.
+fn check_vague_cards(edit rng: Rng) {
+  truth = piles_with([], edit rng)
+  vague = List.filled_by(10, item => "vague {item}")
+  opinions = List.filled_by(30, _ => Opinion.tree(piles_with(vague, edit rng)))
+  first = build_by_agreement(opinions).tree
+  worst = support(first, opinions).items.sorted_by(entry => -entry.broken).map(entry => entry.item)
+  tree = trim(build_by_agreement(opinions, leave_out: worst[..10]).tree, opinions, 50)
+  if tree != truth { panic("these aren't the clear cards' piles: {tree}") }
 }
 
 fn hidden_tree(edit rng: Rng) -> Tree {
@@ -68,5 +87,6 @@ fn main() {
     var rng = random.new(u64(seed))
     check_card_sort(edit rng)
     check_answers(edit rng)
+    check_vague_cards(edit rng)
   }
 }
