@@ -73,6 +73,22 @@ Ann is outvoted about the whale, though she came first. Nobody contradicts her g
 
 **Agreement's tree needn't be the best of all trees.** Trust comes first, and within a trust a statement counts once for each opinion that makes it. No move of one item, into a group or beside a branch, would keep more statements of the lowest trust without costing a more trusted opinion one. A quite different tree might keep more. The order of the opinions has no say in the groups or in what's lost, and ties go by the items' names.
 
+## Leaving items out
+Support showed that people disagree most about the whale. To build again without it, pass `leave_out` to any of the three ways to build:
+
+```stet
+clear = closeness.build_by_agreement(opinions, leave_out: ["whale"])
+Console.print("{clear.tree} drops {clear.dropped.count_by_opinion}")
+// ((cat, dog), (cod, eel)) drops [0, 0, 0]
+```
+
+- A partial tree is read without those items. A group that's left with one member is just that member, and one that's left with none goes.
+- An answer that names one is skipped. It makes no statement, and has no say in the order of the branches. Its other items are still in the tree: any that only skipped answers name come last under the root, in byte order.
+- A statement that names one is neither listed nor counted as dropped. Opinions keep their numbers and authors, and each still has a count.
+- Names match byte for byte. The list's order doesn't matter, and nor does a name that's repeated or that nobody mentions. Leaving out every item gives the empty tree.
+
+`support` and `trim` need no list, since they ignore items that the tree lacks.
+
 ## Calls
 A *statement* says that two items are closer to each other than to a third. A tree *satisfies* it if some group has the two without the third. An answer makes one statement, and a partial tree makes all those that it satisfies.
 
@@ -80,9 +96,9 @@ A group's *own* statements have their pair in two different children of it, and 
 
 | Call | What it does |
 |-|-|
-| `build(opinions)` | Returns a tree that satisfies every statement, or fails with a `Tangle`. That has the stuck `items`, and `citations` that each give a `statement`, its `author` and the index of its `opinion`. |
-| `build_dropping_conflicts(opinions)` | Returns a `tree`, and what was `dropped` to get it. A higher trust wins, and then the earlier opinion. |
-| `build_by_agreement(opinions)` | Returns the same two things. A higher trust wins, and then numbers decide. |
+| `build(opinions, leave_out = [])` | Returns a tree that satisfies every statement, or fails with a `Tangle`. That has the stuck `items`, and `citations` that each give a `statement`, its `author` and the index of its `opinion`. |
+| `build_dropping_conflicts(opinions, leave_out = [])` | Returns a `tree`, and what was `dropped` to get it. A higher trust wins, and then the earlier opinion. |
+| `build_by_agreement(opinions, leave_out = [])` | Returns the same two things. A higher trust wins, and then numbers decide. |
 | `support(tree, opinions)` | Returns `groups`, each with its `items`, `backing` and `votes`, with parents first and without the root. Also returns `items`, each with how many `statements` name that `item`, and how many of them are `broken`. It ignores trust, and statements about items that the tree lacks. The names are borrowed from the tree. |
 | `trim(tree, opinions, percent)` | Returns the tree with only its root, and the groups whose backing is more than that share of their votes. Each is judged once, on the tree as given. Fails with `InvalidPercentage` outside 0 to 100. |
 | `dropped.count()`, `.get(i)`, `.list()`, `.count_by_opinion` | Read the dropped statements. Large trees can lose millions, so count them before you list them. |
@@ -100,6 +116,8 @@ The search isn't proved. Instead its answer is **checked on every call,** along 
 - A statement is only given up if no tree satisfies it together with what's kept of its own opinion, of more trusted ones, and of equally trusted earlier ones. In agreement, equally trusted later ones count too. So an opinion loses nothing if one tree satisfies all the opinions that are at least as trusted as it is.
 - The dropped list has each statement that the tree breaks, once for each opinion that made it and with that opinion's author, and nothing else. It goes from the most trusted opinion down, with the earlier first among equals. `count`, `get` and `count_by_opinion` agree with the list, and every opinion has a count.
 - Reordering the opinions never changes which statements agreement's tree satisfies. Those decide its groups, and what each opinion loses.
+
+When items are left out, those rules are proved of the other items and of the statements about them alone, with the opinions numbered as you passed them. So a left-out item is never in a tree, a failure or the dropped list. A statement about one never causes a failure, and is never the reason that another can't be kept. Taking items out of a partial tree relies on a check of each group, on every call.
 
 `trim` is proved to refuse just the percentages outside 0 to 100, and to keep every item, in order. It makes no new group, and keeps just the root and the groups whose counted backing is over the share. That relies on a check of each group, on every call. Counting the votes is only tested.
 
@@ -123,6 +141,8 @@ Of agreement, these are only tested:
 - Less trusted opinions have no say in what one loses, and nor do authors or the order of a partial tree's branches.
 - The tree is the one that `build` gives for the kept statements.
 - It finds the truth in noisy studies (test/noisy_studies.stet). From 50 people's piles of 100 items, with 15% placed at random, trimming at 50 gave the ten true piles in each of 150 trials. From 20,000 answers about 200 items, a tenth of them random, the tree had over 98% of the hidden one's statements in each of 500.
+
+Leaving items out is compared with striking them from every opinion by hand, on up to 60 items. The trees, failures and dropped lists have to be the same, but for the opinions' numbers and the items that only skipped answers name. So it's tested, and not proved, that a skipped answer has no say in the order of the branches, or in the choice between two statements that could be lost.
 
 `support` and `trim` are compared with a model that lists every statement, on up to 16 items.
 
@@ -172,3 +192,5 @@ Agreement weighs moves in rounds, typically five to twenty. For a partial tree, 
 | The deepest tree, and an answer that contradicts it | 3,000 | 51 s | 0.1 s | 0.1 s |
 
 The two unrelated trees, and the contradicted tree of 10,000, each take nearly 2 GB. Each trust has its own rounds, so those 2,000 people take 18 s if no two are equally trusted.
+
+Leaving items out makes a smaller copy of each opinion first. That adds about 0.2 s for 250,000 answers. With no list, nothing is copied for it.
