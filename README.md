@@ -109,17 +109,18 @@ A group's *own* statements have their pair in two different children of it, and 
 | `tree.satisfies(Statement(a, b, odd))`, `.honors(partial)`, `.statements()` | Ask what a tree says. |
 
 ## What's proved
-The search isn't proved. Instead its answer is **checked on every call,** along with its reason for each statement that it drops, so a bug in it would cause a panic. It's proved that whatever passes those checks keeps these rules:
+The search for a tree isn't proved. Instead its answer is **checked on every call,** along with its reason for each statement that it drops. So is each group that's left after trimming, or after taking items out of a partial tree. A failed check is a panic. It's proved that whatever passes those checks keeps these rules:
 - The tree from `build` satisfies every statement of every opinion.
 - The tree from each of the three ways to build has each item that was mentioned exactly once, and no others.
-- `build` only fails when no tree could satisfy all the statements. The ones that it cites were made by the opinions that it names, and are enough to rule out every tree. The stuck items are just those of the cited statements, each listed once.
-- A statement is only given up if no tree satisfies it together with what's kept of its own opinion, of more trusted ones, and of equally trusted earlier ones. In agreement, equally trusted later ones count too. So an opinion loses nothing if one tree satisfies all the opinions that are at least as trusted as it is.
+- `build` only fails when no tree could satisfy all the statements.
+- A failure cites statements that the named opinions really made, and together they rule out every tree. Its stuck items are just the items of those statements, each listed once. It may also cite statements that have no part in the conflict (see REVIEWS.md).
+- A statement is only dropped if no tree could satisfy it together with the kept statements that are at least as trusted. In `build_dropping_conflicts`, an equally trusted later opinion doesn't count against it.
+- An opinion loses nothing if one tree could satisfy all the opinions that are at least as trusted as it is.
 - The dropped list has each statement that the tree breaks, once for each opinion that made it and with that opinion's author, and nothing else. It goes from the most trusted opinion down, with the earlier first among equals. `count`, `get` and `count_by_opinion` agree with the list, and every opinion has a count.
 - Reordering the opinions never changes which statements agreement's tree satisfies. Those decide its groups, and what each opinion loses.
+- `trim` refuses just the percentages outside 0 to 100, and keeps every item, in order. It makes no new group, and keeps just the root and the groups whose backing is over that share of their votes. Counting the backing and the votes is only tested.
 
-When items are left out, those rules are proved of the other items and of the statements about them alone, with the opinions numbered as you passed them. So a left-out item is never in a tree, a failure or the dropped list. A statement about one never causes a failure, and is never the reason that another can't be kept. Taking items out of a partial tree relies on a check of each group, on every call.
-
-`trim` is proved to refuse just the percentages outside 0 to 100, and to keep every item, in order. It makes no new group, and keeps just the root and the groups whose counted backing is over the share. That relies on a check of each group, on every call. Counting the votes is only tested.
+When items are left out, those rules are proved of the other items and of the statements about them alone, with the opinions numbered as you passed them. So a left-out item is never in a tree, a failure or the dropped list. A statement about one never causes a failure, and is never the reason that another can't be kept.
 
 These are proved of every tree, so those rules are about the tree that you see:
 - No two groups partly overlap, and `satisfies` is right. `statements` has just those that the tree satisfies.
@@ -137,7 +138,7 @@ The proofs are about calls that return, so it's only tested that the search fini
 When a partial tree could lose either of two statements, the claims permit both. It's only tested that less trusted opinions have no say in that choice. The order of a result's branches is only tested too.
 
 Of agreement, these are only tested:
-- No move of one item helps, by trying every move on up to ten items.
+- Numbers decide among equally trusted opinions, in that no move of one item helps. Every move is tried on up to ten items. The proofs say nothing about majorities, and a large one can still lose (see REVIEWS.md).
 - Less trusted opinions have no say in what one loses, and nor do authors or the order of a partial tree's branches.
 - The tree is the one that `build` gives for the kept statements.
 - It finds the truth in noisy studies (test/noisy_studies.stet). From 50 people's piles of 100 items, with 15% placed at random, trimming at 50 gave the ten true piles in each of 150 trials. From 20,000 answers about 200 items, a tenth of them random, the tree had over 98% of the hidden one's statements in each of 500.
