@@ -59,6 +59,27 @@ test "a tangle leaves out bystanders, and names the authors" {
     """
 }
 
+fn cited_opinions(tangle: Tangle) -> List<Size> {
+  tangle.citations.map(citation => citation.opinion).sorted()
+}
+
+test "a failure doesn't blame an opinion that only brings in a new item" {
+  names = ["a"] + List.filled_by(1000, at => "x{at + 1}")
+  newcomers = List.filled_by(1000, at => Opinion.answer(names[at], names[at + 1], odd: "b"))
+  studies = [
+    ["abc", "acb", "adb"].map(letters => answer(letters)),
+    ["((a, b), c)", "((a, c), b)", "((a, d), b)"].map(text => partial(text)),
+    [answer("abc"), answer("acb")] + newcomers,
+  ]
+  tangle = tangle_of(studies[each(0..3)])
+  expect tangle.items.sorted() == ["a", "b", "c"] and cited_opinions(tangle) == [0, 1]
+}
+
+test "a failure cites just one of two conflicts" {
+  opinions = ["abc", "acb", "def", "dfe", "adb", "bge"].map(letters => answer(letters))
+  expect cited_opinions(tangle_of(opinions)) is [0, 1] | [2, 3]
+}
+
 test "the less trusted answer is dropped, wherever it comes" {
   weak = answer("abc", Int.min_value())
   strong = answer("bca", Int.max_value())
