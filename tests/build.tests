@@ -1,4 +1,6 @@
-import closeness { build }
+import closeness { Opinion, build }
+import random { Rng }
+import ./made_up { random_opinions }
 import ./model { World, bits_of, fact_of, groups_of, trees_satisfying }
 
 // Returns whether there was a tree.
@@ -11,6 +13,7 @@ fn check_build(world: World) -> Bool {
     for at, fact in cited {
       expect world.facts[tangle.citations[at].opinion].has(fact)
       expect (fact.pair | fact.odd) & ~bits_of(tangle.items) == 0
+      expect not trees_satisfying(cited[..at] + cited[at + 1..]).is_empty()
     }
 
     return false
@@ -33,6 +36,34 @@ test "build agrees with a search of all trees" {
   var built = 0
   for seed in first..first + 300 { built += Int(check_build(World.generate(seed))) }
   expect 75 < built < 225  // Both outcomes are common.
+}
+
+// Each answer ties a new item to an earlier one, apart from an item that's numbered close by. So
+// they're always stuck, often in several places, and some conflicts are long.
+fn stuck_answers(item_count: Size, edit rng: Rng) -> List<Opinion> {
+  var answers = List<Opinion>()
+  (tie_reach, odd_reach) = (1 + rng.below(5), 2 + rng.below(item_count))
+  while answers.size < item_count - 1 {
+    item = answers.size + 1
+    partner = item - 1 - rng.below(min(item, tie_reach))
+    odd = (item - odd_reach + rng.below(2 * odd_reach + 1)).floor_mod(item_count)
+    answers.push(Opinion.answer("{item}", "{partner}", "{odd}") catch _ { continue })
+  }
+
+  rng.shuffle(edit answers)
+  answers
+}
+
+// Here `build` is the judge, since a tree that it returns is checked.
+test "without any one of the cited statements, some tree satisfies the others" (seed: u64) {
+  var rng = random.new(seed)
+  item_count = 3 + rng.below(40)
+  for opinions in [stuck_answers(item_count, edit rng), random_opinions(item_count, edit rng)] {
+    _ = build(opinions) catch tangle {
+      cited = tangle.citations.map(citation => Opinion { content: :answer(citation.statement) })
+      for at in 0..cited.size { expect build(cited[..at] + cited[at + 1..]) succeeds }
+    }
+  }
 }
 
 test "a tree makes the model's statements, and honors a tree when it makes all of that one's" {
