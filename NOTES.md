@@ -7,7 +7,7 @@
 1. The tree that `build` gives satisfies every answer, and every statement that any of my partial trees makes.
 2. Every tree that I get has each of my items that I didn't leave out exactly once, and nothing else.
 3. I'm only told of a failure when no tree could satisfy all the statements.
-4. A failure blames only statements that were really made, and those alone are enough to rule out every tree.
+4. A failure blames only statements that were really made, and those alone are enough to rule out every tree. They're one conflict, and each is needed: without any one of them, some tree satisfies the others.
 5. When I ask to drop conflicts, in either way, a statement is only given up if it can't hold together with kept statements that are at least as trusted.
 6. Nothing is given up silently: the dropped statements are exactly those that the tree doesn't satisfy.
 7. Adding, changing or removing an opinion never changes what a more trusted one loses. In `build_dropping_conflicts`, that goes for an equally trusted earlier one too.
@@ -32,5 +32,5 @@
 - Dropped statements are listed from the most trusted opinion down, and with equal trust the earlier opinion comes first.
 - The support of a tree of one item lists that item, with no statements.
 - A percentage outside 0 to 100 is refused even if the tree has no groups to trim.
-- A tangle is one conflict, even if there are several. It leaves out bystanders, but needn't be the smallest.
+- If there are several conflicts, a failure may cite any one of them, and not only the smallest.
 - In a tree's text, spaces around a bare name are ignored, and a final semicolon is optional. Newick's branch lengths, group names and comments are refused.

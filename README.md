@@ -96,7 +96,7 @@ A group's *own* statements have their pair in two different children of it, and 
 
 | Call | What it does |
 |-|-|
-| `build(opinions, leave_out = [])` | Returns a tree that satisfies every statement, or fails with a `Tangle`. That has the stuck `items`, and `citations` that each give a `statement`, its `author` and the index of its `opinion`. |
+| `build(opinions, leave_out = [])` | Returns a tree that satisfies every statement, or fails with a `Tangle`. That's one conflict, which needs every statement that it cites, though it needn't be the smallest. It has the stuck `items`, and `citations` that each give a `statement`, its `author` and the index of its `opinion`. |
 | `build_dropping_conflicts(opinions, leave_out = [])` | Returns a `tree`, and what was `dropped` to get it. A higher trust wins, and then the earlier opinion. |
 | `build_by_agreement(opinions, leave_out = [])` | Returns the same two things. A higher trust wins, and then numbers decide. |
 | `support(tree, opinions)` | Returns `groups`, each with its `items`, `backing` and `votes`, with parents first and without the root. Also returns `items`, each with how many `statements` name that `item`, and how many of them are `broken`. It ignores trust, and statements about items that the tree lacks. The names are borrowed from the tree. |
@@ -113,7 +113,7 @@ The search for a tree isn't proved. Instead its answer is **checked on every cal
 - The tree from `build` satisfies every statement of every opinion.
 - The tree from each of the three ways to build has each item that was mentioned exactly once, and no others.
 - `build` only fails when no tree could satisfy all the statements.
-- A failure cites statements that the named opinions really made, and together they rule out every tree. Its stuck items are just the items of those statements, each listed once. It may also cite statements that have no part in the conflict (see REVIEWS.md).
+- A failure cites statements that the named opinions really made, and together they rule out every tree. Its stuck items are just the items of those statements, each listed once. That each of them is needed is only tested.
 - A statement is only dropped if no tree could satisfy it together with the kept statements that are at least as trusted. In `build_dropping_conflicts`, an equally trusted later opinion doesn't count against it.
 - An opinion loses nothing if one tree could satisfy all the opinions that are at least as trusted as it is.
 - The dropped list has each statement that the tree breaks, once for each opinion that made it and with that opinion's author, and nothing else. It goes from the most trusted opinion down, with the earlier first among equals. `count`, `get` and `count_by_opinion` agree with the list, and every opinion has a count.
@@ -134,6 +134,8 @@ These are proved of every tree, so those rules are about the tree that you see:
 The proofs are about calls that return, so it's only tested that the search finishes and passes its checks, and that reading its result doesn't panic. Those tests also judge the results of `build` and `build_dropping_conflicts` again:
 - On six items, against a search of all trees. That also tests that `build` makes no group that it could leave out.
 - With mixed trusts, against a plain model, on card sorts of 60 to 300 items, overlapping trees of 50 to 200, and 500 answers. The whole dropped list is compared, and the trust rule is tried on up to five of each opinion's losses.
+
+It's only tested that a failure cites no bystander. Each cited statement is taken out in turn, on up to 42 items, and some tree has to satisfy the others.
 
 When a partial tree could lose either of two statements, the claims permit both. It's only tested that less trusted opinions have no say in that choice. The order of a result's branches is only tested too.
 

@@ -37,7 +37,8 @@ pub type Tangle = tangle_module.Tangle
 pub type Tree = tree_module.Tree
 
 // Returns a tree that honors every opinion, or fails with the statements that make that impossible.
-// Trust plays no part. The search isn't proved, so either outcome is checked on every call.
+// They're one conflict, which needs each of them. Trust plays no part. The search isn't proved, so
+// every call checks that its tree honors the opinions, or that what it cites rules out every tree.
 //
 // Partial trees are read without the items in `leave_out`. An answer that names one is skipped,
 // though its other items are still in the tree.
@@ -73,7 +74,7 @@ pub fn build(opinions: [Opinion], leave_out: [Str] = []) -> Tree fails Tangle {
   remaining = reading.opinions()
   problem = Problem.in_order(remaining, reading.heard)
   division = divide(Group.of(problem.names.size, problem.constraints)) catch stuck {
-    fail checked_tangle(stuck.knot(), problem.names, remaining)
+    fail checked_tangle(stuck.knot().tightened(), problem.names, remaining)
   }
 
   tree = checked_tree(division, problem.names, remaining)

@@ -176,6 +176,42 @@ pub fn Stuck.knot(self) -> Knot {
   knot
 }
 
+// Returns a part of the knot that's stuck, but wouldn't be without any one of its ties.
+//
+// A tie needs those on the way to its odd one, and `knot` took them in depth first. So as in
+// Tarjan's search, the first run of ties that needs no other tie is one where all need each other.
+pub fn Knot.tightened(self) -> Knot {
+  var places = Map<Item, Size>(), waiting = List<Run>()
+  for at, item in @items { places[item] = at }
+  for at, tie in @ties {
+    named = [tie.first, tie.second, tie.odd].map(item => places[item]).sorted()
+    var run = Run { start: at, earliest: (named[0], named[1]), awaited: named[2] }
+    while run.awaited <= at + 1 {
+      // It's stuck by itself if it names just one item that it didn't bring in.
+      if run.earliest.1 > run.start {
+        items = [@items[run.earliest.0]] + @items[run.start + 1..=at + 1]
+        return Knot { items, ties: @ties[run.start..=at] }
+      }
+
+      run = (waiting.pop() else panic("only one item comes before the first tie")).joined(run)
+    }
+
+    waiting.push(run)
+  }
+
+  panic("a knot has all of its odd ones")
+}
+
+// The ties that a knot has taken in since `start`. The rest are places among its items: the first
+// two that those ties name, and one that has to be taken in before the run can end.
+data Run { start: Size, earliest: (Size, Size), awaited: Size }
+
+fn Run.joined(self, next: Run) -> Run {
+  var named = [@earliest.0, @earliest.1, next.earliest.0, next.earliest.1].sorted()
+  named.dedup()
+  Run { ..self, earliest: (named[0], named[1]) }
+}
+
 // Returns, for each other item, the first tie on the path from it to `root`.
 fn Stuck.ways_back_to(self, root: Item) -> Map<Item, Triple> {
   var ties_of = Map<Item, List<Triple>>()
