@@ -158,6 +158,39 @@ test "agreement puts trust before numbers" {
   expect agreed.dropped.list().map(citation => citation.opinion) == [0, 1, 2, 3]
 }
 
+fn small_tree(letters: Str) -> Opinion {
+  partial("(({letters[..1]}, {letters[1..2]}), {letters[2..]})")
+}
+
+fn copies_of(opinions: [Opinion], count: Size) -> List<Opinion> {
+  opinions.flat_map(opinion => List.filled(count, opinion))
+}
+
+const crowd_says: List<Text> = ["aec", "cde", "abe"]
+
+test "a crowd that agrees beats a few dissenters" {
+  (crowd_size, dissent_size) = each((1000, 1), (10, 2))
+  as_trees = each(false, true)
+  said = (crowd_says + ["ace"]).map(letters => if as_trees {
+    small_tree(letters)
+  } else {
+    answer(letters)
+  })
+
+  (crowd, dissenters) = (copies_of(said[..3], crowd_size), copies_of(said[3..], dissent_size))
+  agreed = build_by_agreement(crowd + dissenters)
+  expect "{agreed.tree}" == "(((a, b), e), (c, d))"
+  expect agreed.dropped.list().map(citation => citation.opinion)
+    == List.filled_by(dissenters.size, at => Size(crowd.size + at))
+}
+
+test "a more trusted dissenter still beats a crowd" {
+  crowd = copies_of(crowd_says.map(letters => answer(letters)), 1000)
+  agreed = build_by_agreement(crowd + [answer("ace", 1)])
+  expect agreed.tree.satisfies(Statement("a", "c", "e"))
+  expect lost_statements(agreed) == List.filled(1000, Statement("a", "e", "c"))
+}
+
 test "trees and answers outvote a tree, in all 120 orders" {
   trees = ["((a, c), (b, d))", "((a, b), (c, d))", "((a, b), c, d)"].map(text => partial(text))
   given = trees + [answer("cda"), answer("abd")]
