@@ -2,7 +2,7 @@
 
 import closeness { Branch, Opinion, Statement, Tangle, Tree, build, build_by_agreement }
 import random { Rng }
-import ./made_up { random_opinions, statements_of }
+import ./made_up { random_opinions, random_tree, statements_of }
 import ./model { Fact, Groups, bits_of, fact_of, groups_of }
 import ./study { Study }
 
@@ -155,4 +155,66 @@ test "in larger studies too, neither order nor the least trusted change what's l
   expect losses_of(ranked.reversed()) == losses.reversed()
   trusted = ranked.filter(opinion => opinion.trust > 0)
   expect losses_of(trusted) == losses[..trusted.size]
+}
+
+// A few answers and trees that one hidden tree satisfies.
+fn agreeing_opinions(names: [Text], edit rng: Rng) -> List<Opinion> {
+  hidden = Opinion.tree(random_tree(names, edit rng))
+  made = statements_of(hidden)
+  List.filled_by(min(made.size, names.size - rng.below(3)), _ => {
+    if rng.below(10) > 0 {
+      return Opinion { content: :answer(made[rng.below(made.size)]) }
+    }
+
+    Opinion.tree(build([hidden], leave_out: names.filter(_ => rng.below(3) == 0)))
+  })
+}
+
+// Another person makes the same statements, perhaps in other words.
+fn echo_of(opinion: Opinion, edit rng: Rng) -> Opinion {
+  if statements_of(opinion).is_empty() or rng.below(2) == 0 { return opinion }
+  Opinion { ..reworded(Opinion.tree(build([opinion])), edit rng), author: "echo" }
+}
+
+// A crowd that agrees, some dissenters who may be repeated too, and a few of other trusts.
+fn crowded_opinions(edit rng: Rng) -> List<Opinion> {
+  var names = List.filled_by(5 + rng.below(4), item => "{item}"), opinions = List<Opinion>()
+  for opinion in agreeing_opinions(names, edit rng) {
+    for _ in 0..8 + rng.below(4) { opinions.push(echo_of(opinion, edit rng)) }
+  }
+
+  for _ in 0..1 + rng.below(4) {
+    trust = if rng.below(4) == 0 { rng.below(3) - 1 } else { 0 }
+    rng.shuffle(edit names)
+    dissent = random_tree(names[..3 + rng.below(4) / 3], edit rng)
+    opinions.grow_by(1 + rng.below(2), Opinion.tree(dissent, trust: trust))
+  }
+
+  rng.shuffle(edit opinions)
+  opinions
+}
+
+fn check_crowds(opinions: [Opinion]) {
+  agreed = build_by_agreement(opinions)
+  for trust, peers in opinions.group_by(opinion => opinion.trust) {
+    lost = agreed.dropped.list().count(citation => opinions[citation.opinion].trust == trust)
+    above = kept_answers(agreed.tree, opinions, trust + 1)
+    made = peers.map(opinion => Set.of(statements_of(opinion)))
+    copies = made.map(own => made.count(other => other == own))
+    for least in Set.of(copies) {
+      var often = copy above, rarer_statements = 0
+      for at, opinion in peers {
+        if copies[at] >= least { often.push(opinion) } else { rarer_statements += made[at].size }
+      }
+
+      _ = build(often) catch _ { continue }
+      expect lost <= rarer_statements
+    }
+  }
+}
+
+test "if its common opinions can all hold, a trust loses no more than the rest say" (seed: u64) {
+  var rng = random.new(seed)
+  check_crowds(any_opinions(edit rng))
+  for _ in 0..10 { check_crowds(crowded_opinions(edit rng)) }
 }
