@@ -15,7 +15,8 @@
 9. Moving one item of agreement's tree, into any group or beside any branch, never keeps more statements of the lowest trust, unless it costs a more trusted opinion a statement. A statement counts once for each opinion that makes it.
 10. Trimming never makes a new group.
 11. A left-out item never appears in a tree, a failure or a dropped statement.
-12. A statement about a left-out item never causes a failure, and never costs anyone another statement. For the rules above, it was never made.
+12. A statement about a left-out item never causes a failure, and never costs anyone another statement. For the other rules, it was never made.
+13. Take the opinions of one trust that are given at least n times, for any n. If they can all hold together with what more trusted opinions keep, agreement costs that trust no more statements than its other opinions make, counting each copy. Opinions that make the same statements are copies, whoever gave them.
 
 ## Other rules
 - Items are compared byte for byte, so `Cat` and `cat` are two items. Any text is a name, even an empty one.

@@ -73,6 +73,8 @@ Ann is outvoted about the whale, though she came first. Nobody contradicts her g
 
 **Agreement's tree needn't be the best of all trees.** Trust comes first, and within a trust a statement counts once for each opinion that makes it. No move of one item, into a group or beside a branch, would keep more statements of the lowest trust without costing a more trusted opinion one. A quite different tree might keep more. The order of the opinions has no say in the groups or in what's lost, and ties go by the items' names.
 
+**A crowd that agrees can't lose much.** Among the opinions of one trust, take those that are given at least n times, for any n. If they can all hold together with what more trusted opinions keep, that trust loses no more statements than its remaining opinions make in all, counting each copy. Opinions that make the same statements are copies, whoever gave them. Beyond this, a majority can still lose, as when its opinions are all slightly different.
+
 ## Leaving items out
 Support showed that people disagree most about the whale. To build again without it, pass `leave_out` to any of the three ways to build:
 
@@ -140,7 +142,8 @@ It's only tested that a failure cites no bystander. Each cited statement is take
 When a partial tree could lose either of two statements, the claims permit both. It's only tested that less trusted opinions have no say in that choice. The order of a result's branches is only tested too.
 
 Of agreement, these are only tested:
-- Numbers decide among equally trusted opinions, in that no move of one item helps. Every move is tried on up to ten items. The proofs say nothing about majorities, and a large one can still lose (see REVIEWS.md).
+- Numbers decide among equally trusted opinions, in that no move of one item helps. Every move is tried on up to ten items. The proofs say nothing about majorities.
+- The rule about a crowd that agrees. It's tried for every trust and every n, on up to ten items.
 - Less trusted opinions have no say in what one loses, and nor do authors or the order of a partial tree's branches.
 - The tree is the one that `build` gives for the kept statements.
 - It finds the truth in noisy studies (test/noisy_studies.stet). From 50 people's piles of 100 items, with 15% placed at random, trimming at 50 gave the ten true piles in each of 150 trials. From 20,000 answers about 200 items, a tenth of them random, the tree had over 98% of the hidden one's statements in each of 500.

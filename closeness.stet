@@ -160,7 +160,9 @@ pub fn build_dropping_conflicts(opinions: [Opinion], leave_out: [Str] = []) -> C
 
 // Returns a tree of all the items, where trust comes first and then numbers decide. No move of one
 // item keeps more of the least trusted statements, unless it breaks a more trusted one that's kept.
-// The order of the opinions has no say in the groups. It needn't be the best of all trees.
+// If the opinions of one trust that are given at least n times can all hold with what's more
+// trusted and kept, that trust loses no more statements than its other opinions make. The order of
+// the opinions has no say in the groups. It needn't be the best of all trees.
 // Items are left out as in `build_dropping_conflicts`.
 pub fn build_by_agreement(opinions: [Opinion], leave_out: [Str] = []) -> Compromise {
   claim has_each_other_item_once(result.tree, opinions, leave_out)

@@ -55,12 +55,16 @@ fn sift_levels(
 // Improves a tree until no move helps, and no broken statement can be added to what it keeps. Each
 // round keeps more than the last. Moves start from just the groups that are forced, since that's
 // the tree which is returned. It's also shallower, which makes them much quicker.
+//
+// Moves can get stuck far from what a crowd agrees on. If the crowd's own tree keeps more, they
+// start again from there.
 fn vote(edit sieve: Sieve, level: [Constraint]) {
   var best = first_guess(sieve, level)
   items = best.items.sorted()
   voters = Voters(level.map(constraint => constraint.as_outline()), items.size)
   answers = sieve.kept.triples.map(triple => Constraint.triple(triple).as_outline())
   fixed = Voters(answers + sieve.kept.outlines, items.size)
+  var untried = crowd_tree(sieve, level).map(division => division.arranged(items))
   loop {
     var trial = copy sieve
     guide = Guide(best)
@@ -73,11 +77,30 @@ fn vote(edit sieve: Sieve, level: [Constraint]) {
 
     trial.offer_broken(guide, level)
     best = trial.ledger.division
-    if best == forced {
+    if best != forced { continue }
+    if untried.take() is some(crowd) and voters.score(crowd) > voters.score(best) {
+      best = crowd
+    } else {
       sieve = trial
       return
     }
   }
+}
+
+// Returns a tree that satisfies what's kept, and the opinions that are given at least n times, for
+// the least n that allows it. The level is known not to hold as a whole, so that's more than one.
+fn crowd_tree(sieve: Sieve, level: [Constraint]) -> Division? {
+  // Opinions that make the same statements have equal ballots, and those are sorted.
+  runs = level.chunks_by(constraint => constraint.as_outline().leaves)
+  counts = Set.of(runs.map(copies => copies.size)).keys().filter(count => count > 1).sorted()
+  least =
+    try counts.get(counts.partition_point(count => tree_of_common(sieve, runs, count) is none))
+  tree_of_common(sieve, runs, least)
+}
+
+fn tree_of_common(take sieve: Sieve, runs: [[Constraint]], least: Size) -> Division? {
+  common = runs.filter(copies => copies.size >= least).map(copies => copies[0])
+  if sieve.settle_without_choice(common) { sieve.ledger.division } else { none }
 }
 
 // Returns a tree of all the items so far, which satisfies what's kept.

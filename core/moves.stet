@@ -4,6 +4,7 @@ import ./constraint { Outline }
 import ./cut { Layout }
 import ./divide { Division }
 import ./shape { Node, Shape }
+import ./tally { Tally }
 
 // A branch can become a child of a group, or make a new group of two with any other branch.
 pub type Place = into(Size) | beside(Size)
@@ -51,6 +52,12 @@ pub fn Voters.new(take outlines: List<Outline>, item_count: Size) -> Voters {
   }
 
   Voters { outlines, seats_by_item }
+}
+
+// How many of their statements a tree satisfies. The tally counts each at all three of its items.
+pub fn Voters.score(self, division: Division) -> Int {
+  tally = Tally.of(division.shape, Layout(division.items).positions, @outlines)
+  tally.by_position.sum(mentions => mentions.satisfied) / 3
 }
 
 // How many more statements would hold with a branch in each place than where it is. Places within

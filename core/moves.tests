@@ -21,6 +21,7 @@ test "each gain is what making that move would change" (seed: u64) {
   voters = Voters(said.map(outline_of), names.size)
   tree = random_tree(names, edit rng)
   (division, nodes) = (division_of(tree), tree.shape.nodes)
+  expect voters.score(division) == score(tree, said)
   for branch, moving in nodes[..nodes.size - 1] {
     gains = voters.gains(division, Layout(division.items), branch)
     for at, node in nodes {
