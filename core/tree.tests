@@ -46,6 +46,33 @@ test "malformed text is refused" {
   expect Tree.parse(text) fails scan.ParseError { .. }
 }
 
+test "a bare name can't begin with a double quote" {
+  _ = Tree.parse(each(`("a, b", c)`, `("cat", dog)`)) catch scan.ParseError(refusal) {
+    expect refusal.message.contains("single quotes") and refusal.column == 2
+    return
+  }
+
+  panic("it should have been refused")
+}
+
+// Each ~ stands for a no-break space.
+fn pasted(text: Str) -> Text { text.replace("~", "\u{a0}") }
+
+test "a no-break space is ignored where a space is" {
+  expect Tree.parse(pasted("((a,~b),~(c~, d))")) == Tree.parse("((a, b), (c, d))")
+}
+
+test "a name keeps its double quotes and no-break spaces" {
+  (text, first, second) = each(
+    (`('"cat"', dog)`, `"cat"`, "dog"),
+    (`(12" ruler, b)`, `12" ruler`, "b"),
+    ("('~b', b)", "~b", "b"),
+    ("(sea~bass, a)", "sea~bass", "a"),
+  )
+  tree = Tree.parse(pasted(text))
+  expect tree.items == [pasted(first), second] and "{tree}" == pasted(text)
+}
+
 test "any names read back as they were written" (left: Set<Text>, right: Set<Text>) {
   halves = [left, right.difference(left)].map(half => Tree.group(half.map(item => Tree.leaf(item))))
   tree = Tree.group(halves)
