@@ -1,3 +1,4 @@
+import random { Rng }
 import scan
 
 fn pile(items: [Str]) -> Tree { Tree.group(items.map(item => Tree.leaf(item))) }
@@ -60,6 +61,7 @@ fn pasted(text: Str) -> Text { text.replace("~", "\u{a0}") }
 
 test "a no-break space is ignored where a space is" {
   expect Tree.parse(pasted("((a,~b),~(c~, d))")) == Tree.parse("((a, b), (c, d))")
+  expect Tree.parse(pasted(each("~", "~ ~;~"))) == pile([])
 }
 
 test "a name keeps its double quotes and no-break spaces" {
@@ -83,6 +85,50 @@ test "any text is refused, or reads as a tree that reads back" (picks: List<u8>)
   tokens = ["(", "(", ")", ",", "'", " ", "a", "b", "c", ";"]
   tree = Tree.parse(picks.map(pick => tokens[pick % 10]).join("")) catch _ { return }
   expect Tree.parse("{tree}") == tree
+}
+
+const spaces = " \t\n\r\u{c}\u{a0}"
+
+fn drawn(alphabet: Str, most: Size, edit rng: Rng) -> Text {
+  letters = alphabet.char_list()
+  List.filled_by(rng.below(most + 1), _ => "{letters[rng.below(letters.size)]}").join("")
+}
+
+fn needs_quotes(name: Str) -> Bool {
+  letters = name.char_list()
+  letters.is_empty()
+    or letters[0] == '"'
+    or [letters[0], letters[letters.size - 1]].any(end => spaces.char_list().has(end))
+    or letters.any(letter => "(),;:[]'\n\r".char_list().has(letter))
+}
+
+// The bytes of à end as a no-break space's do, and no other wide space is ignored.
+fn awkward_name(edit rng: Rng) -> Text { drawn("aà\"\"', \t\u{a0}\u{a0}\u{2003}", 4, edit rng) }
+
+test "a name is quoted just when it has to be, and no spaces around it change it" (seed: u64) {
+  var rng = random.new(seed)
+  for _ in 0..20 {
+    name = awkward_name(edit rng)
+    written = if needs_quotes(name) { "'{name.replace("'", "''")}'" } else { name }
+    nested = Tree.group([pile([name, "y"]), Tree.leaf("z")])
+    (tree, tokens) = if rng.below(2) == 0 {
+      (nested, ["", "(", "(", written, ",", "y", ")", ",", "z", ")", ";"][..])
+    } else {
+      (Tree.leaf(name), ["", written][..])
+    }
+
+    expect "{Tree.leaf(name)}" == written
+    expect Tree.parse(tokens.map(token => token + drawn(spaces, 3, edit rng)).join("")) == tree
+  }
+}
+
+test "no text without single quotes gives a name that needs them" (seed: u64) {
+  var rng = random.new(seed)
+  for _ in 0..20 {
+    text = "({awkward_name(edit rng)},{awkward_name(edit rng)})".replace("'", "")
+    tree = Tree.parse(text) catch _ { continue }
+    expect not tree.items.any(item => needs_quotes(item))
+  }
 }
 
 test "a very deep tree is read and written" {
