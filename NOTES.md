@@ -17,6 +17,7 @@
 11. A left-out item never appears in a tree, a failure or a dropped statement.
 12. A statement about a left-out item never causes a failure, and never costs anyone another statement. For the other rules, it was never made.
 13. Take the opinions of one trust that are given at least n times, for any n. If they can all hold together with what more trusted opinions keep, agreement costs that trust no more statements than its other opinions make, counting each copy. Opinions that make the same statements are copies, whoever gave them.
+14. Any name reads back as it was written.
 
 ## Other rules
 - Items are compared byte for byte, so `Cat` and `cat` are two items. Any text is a name, even an empty one.
@@ -34,4 +35,4 @@
 - The support of a tree of one item lists that item, with no statements.
 - A percentage outside 0 to 100 is refused even if the tree has no groups to trim.
 - If there are several conflicts, a failure may cite any one of them, and not only the smallest.
-- In a tree's text, spaces around a bare name are ignored, and a final semicolon is optional. Newick's branch lengths, group names and comments are refused.
+- In a tree's text, spaces and no-break spaces around a name or a group are ignored, and a final semicolon is optional. Newick's branch lengths, group names and comments are refused.

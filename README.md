@@ -105,10 +105,12 @@ A group's *own* statements have their pair in two different children of it, and 
 | `trim(tree, opinions, percent)` | Returns the tree with only its root, and the groups whose backing is more than that share of their votes. Each is judged once, on the tree as given. Fails with `InvalidPercentage` outside 0 to 100. |
 | `dropped.count()`, `.get(i)`, `.list()`, `.count_by_opinion` | Read the dropped statements. Large trees can lose millions, so count them before you list them. |
 | `Opinion.tree(tree)`, `Opinion.answer(a, b, odd: c)` | Make an opinion, with an optional `author` and `trust` (0 by default). To include items that nobody has placed, add a flat tree such as `(x, y, z)`. |
-| `Tree.parse(text)`, `"{tree}"` | Read and write a tree. Put a name in single quotes if it has any of `( ) , ; : [ ] '` or a line break, has a space at either end or is empty, with `''` for a quote. |
+| `Tree.parse(text)`, `"{tree}"` | Read and write a tree. Put a name in single quotes if it has any of `( ) , ; : [ ] '` or a line break, begins with a double quote, has a space or a no-break space at either end or is empty, with `''` for a quote. |
 | `Tree.leaf(item)`, `Tree.group(trees)` | Make a tree in code. |
 | `tree.items`, `.has(item)`, `.root()` | Read a tree. The root is a `Branch`, which has `items()` and `children()`. |
 | `tree.satisfies(Statement(a, b, odd))`, `.honors(partial)`, `.statements()` | Ask what a tree says. |
+
+**Pasted text.** `Tree.parse` ignores a no-break space (U+00A0) wherever it ignores a space, and refuses a bare name that begins with a double quote. That goes for text that an earlier version wrote too, so put such a name in single quotes. Any other name is read just as it stands, so `12" ruler` keeps its quote, and a no-break space within a name stays there. Curly quotes, other wide spaces and invisible characters are part of a name too, and make it a different item.
 
 ## What's proved
 The search for a tree isn't proved. Instead its answer is **checked on every call,** along with its reason for each statement that it drops. So is each group that's left after trimming, or after taking items out of a partial tree. A failed check is a panic. It's proved that whatever passes those checks keeps these rules:
@@ -154,6 +156,7 @@ Leaving items out is compared with striking them from every opinion by hand, on 
 
 Examples and generated trees test that:
 - `Tree.parse`, `Tree.leaf` and `Tree.group` make the groups that you meant, and any name reads back as it was written.
+- A name is quoted just when it has to be, and the spaces and no-break spaces around it never change it.
 - `statements` lists none twice.
 
 ## Speed

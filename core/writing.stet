@@ -54,13 +54,23 @@ spec fn Tree.list_of(self, node: Size, count: Int) -> [u8] {
 spec fn spelled(name: Str) -> [u8] {
   opaque
 
-  is_bare = name.size > 0 and name == name.trim() and name.find_in(punctuation) is none
+  is_bare = name.size > 0
+    and name == name.trim()
+    and name.find_in(punctuation) is none
+    and not name.starts_with("\"")
+    and not name.starts_with(no_break_space)
+    and not name.ends_with(no_break_space)
   if is_bare { name } else { "'" + name.replace("'", "''") + "'" }
 }
 
 fn written_name(name: Str) -> Text {
   claim result == spelled(name)
 
-  is_bare = not name.is_empty() and name == name.trim() and name.find_in(punctuation) is none
+  is_bare = not name.is_empty()
+    and name == name.trim()
+    and name.find_in(punctuation) is none
+    and not name.starts_with("\"")
+    and not name.starts_with(no_break_space)
+    and not name.ends_with(no_break_space)
   if is_bare { name } else { "'{name.replace("'", "''")}'" }
 }
