@@ -1,6 +1,7 @@
 // Checks that studies which are large, but not hard, take seconds at most.
 
-import closeness { Opinion, build }
+import closeness { Compromise, Opinion, Statement, Tree, build, build_dropping_conflicts }
+import random { Rng }
 import unix { Process }
 
 const time_limit = 10s
@@ -31,6 +32,49 @@ fn check_long_conflict(size: Size) {
   if cited != size { panic("a failure cited {cited} of {size} answers") }
 }
 
+fn hidden_tree(item_count: Size, edit rng: Rng) -> Tree {
+  var parts = List.filled_by(item_count, item => Tree.leaf("{item}"))
+  while parts.size > 1 {
+    rng.shuffle(edit parts)
+    pair = parts.split_off(parts.size - 2)
+    parts.push(Tree.group(pair))
+  }
+
+  parts[0]
+}
+
+// They're about one hidden tree, but a tenth of them are random.
+fn noisy_answers(count: Size, item_count: Size) -> List<Opinion> {
+  var rng = random.new(u64(count))
+  hidden = hidden_tree(item_count, edit rng)
+  List.filled_by(count, at => {
+    loop {
+      names = List.filled_by(3, _ => "{rng.below(item_count)}")
+      said = Statement(names[0], names[1], names[2]) catch _ { continue }
+      if at % 10 == 5 or hidden.satisfies(said) { return Opinion { content: :answer(said) } }
+    }
+  })
+}
+
+fn as_tree(opinion: Opinion) -> Opinion {
+  :answer(said) = opinion.content else return opinion
+  Opinion.tree(Tree.parse("(({said.first}, {said.second}), {said.odd})"), trust: opinion.trust)
+}
+
+fn is_same(one: Compromise, other: Compromise) -> Bool {
+  one.tree == other.tree
+    and one.dropped.list() == other.dropped.list()
+    and one.dropped.count_by_opinion == other.dropped.count_by_opinion
+}
+
+fn check_answers_as_trees(count: Size) {
+  answers = noisy_answers(count, 200)
+  trees = answers.map(answer => as_tree(answer))
+  found = quickly("dropping among {count} trees", () => build_dropping_conflicts(trees))
+  if not is_same(found, build_dropping_conflicts(answers)) { panic("trees lost other statements") }
+}
+
 fn main() {
   for size in [20_000, 200_000] { check_long_conflict(size) }
+  for count in [4000, 20_000] { check_answers_as_trees(count) }
 }
