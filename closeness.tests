@@ -5,6 +5,10 @@ fn answer(letters: Str, trust: Int = 0) -> Opinion {
   Opinion.answer(letters[..1], letters[1..2], letters[2..], trust: trust)
 }
 
+fn small_tree(letters: Str) -> Opinion {
+  partial("(({letters[..1]}, {letters[1..2]}), {letters[2..]})")
+}
+
 fn tangle_of(opinions: [Opinion]) -> Tangle {
   _ = build(opinions) catch tangle { return tangle }
   panic("these opinions should conflict")
@@ -131,6 +135,15 @@ test "an item that nobody has placed doesn't choose what a tree loses" {
   expect trusted_losses(trusted + [partial("z")]) == trusted_losses(trusted + [partial("")])
 }
 
+// The rules allow either tree, but people keep their results, so the choice mustn't drift.
+test "a tree loses other statements to small trees than to the same answers" {
+  (said, larger) = (["acb", "bac"], partial("((b, c), (d, a))"))
+  answers = said.map(letters => answer(letters)) + [larger]
+  trees = said.map(letters => small_tree(letters)) + [larger]
+  expect "{build_dropping_conflicts(answers).tree}" == "(((a, c), b), d)"
+  expect "{build_dropping_conflicts(trees).tree}" == "(((a, d), c), b)"
+}
+
 expect build_dropping_conflicts([]).tree.items.is_empty()
 
 fn lost_statements(compromise: Compromise) -> List<Statement> {
@@ -156,10 +169,6 @@ test "agreement puts trust before numbers" {
   agreed = build_by_agreement(weak + [answer("abc", 1)])
   expect "{agreed.tree}" == "((a, (b, d)), c)"
   expect agreed.dropped.list().map(citation => citation.opinion) == [0, 1, 2, 3]
-}
-
-fn small_tree(letters: Str) -> Opinion {
-  partial("(({letters[..1]}, {letters[1..2]}), {letters[2..]})")
 }
 
 fn copies_of(opinions: [Opinion], count: Size) -> List<Opinion> {

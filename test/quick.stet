@@ -1,6 +1,8 @@
 // Checks that studies which are large, but not hard, take seconds at most.
 
-import closeness { Compromise, Opinion, Statement, Tree, build, build_dropping_conflicts }
+import closeness {
+  Compromise, Opinion, Statement, Tree, build, build_by_agreement, build_dropping_conflicts,
+}
 import random { Rng }
 import unix { Process }
 
@@ -12,10 +14,19 @@ fn cpu_time() -> Duration {
   Duration.from_ms(user / 1000)
 }
 
-fn quickly<T: Owned>(job: Str, call: fn() -> T) -> T {
+fn timed<T: Owned>(call: fn() -> T) -> (T, Duration) {
   start = cpu_time()
   outcome = call()
-  if cpu_time() - start > time_limit { panic("{job} took {cpu_time() - start}") }
+  (outcome, cpu_time() - start)
+}
+
+fn quickly<T: Owned>(job: Str, call: fn() -> T, limit: Duration = time_limit) -> T {
+  (outcome, time) = timed(call)
+  if time > limit {
+    Log.line("{job} took {time}, with a limit of {limit}")
+    panic("a call was too slow")
+  }
+
   outcome
 }
 
@@ -74,7 +85,52 @@ fn check_answers_as_trees(count: Size) {
   if not is_same(found, build_dropping_conflicts(answers)) { panic("trees lost other statements") }
 }
 
+// What else a study of answers has.
+type Mix = nothing | tree_first | tree_last | many_trusts
+
+fn Mix.opinions(self, answers: [Opinion]) -> List<Opinion> {
+  var rng = random.new(1)
+  larger = List.filled(1, Opinion.tree(hidden_tree(12, edit rng)))
+  match self {
+    :nothing => answers
+    :tree_first => larger + answers
+    :tree_last => answers + larger
+    :many_trusts => answers.map(answer => Opinion { ..answer, trust: rng.below(20) })
+  }
+}
+
+type Way = dropping | agreement
+
+fn Way.build(self, opinions: [Opinion]) -> Compromise {
+  match self {
+    :dropping => build_dropping_conflicts(opinions)
+    :agreement => build_by_agreement(opinions)
+  }
+}
+
+// A limit is several times what's needed.
+fn check_trees_cost_as_answers(way: Way, mix: Mix, count: Size) {
+  answers = mix.opinions(noisy_answers(count, 200))
+  (_, time) = timed(() => way.build(answers))
+  for share in [50, 100] {
+    trees = List.filled_by(answers.size, at => if at % 100 < share {
+      as_tree(answers[at])
+    } else {
+      answers[at]
+    })
+
+    job = "{way} with {mix}, and {share}% of {count} answers as trees"
+    _ = quickly(job, () => way.build(trees), limit: time * 10 + 1s)
+  }
+}
+
 fn main() {
   for size in [20_000, 200_000] { check_long_conflict(size) }
-  for count in [4000, 20_000] { check_answers_as_trees(count) }
+  for count in [4000, 20_000] {
+    for way in Way.all {
+      for mix in Mix.all { check_trees_cost_as_answers(way, mix, count) }
+    }
+
+    check_answers_as_trees(count)
+  }
 }

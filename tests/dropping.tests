@@ -113,6 +113,30 @@ test "an opinion loses the same statements, whatever ranks below it" (seed: u64)
   }
 }
 
+fn as_tree(said: Statement, edit rng: random.Rng) -> Tree {
+  var pair = [said.first, said.second].map(item => Tree.leaf(item))
+  rng.shuffle(edit pair)
+  var branches = [Tree.group(pair), Tree.leaf(said.odd)]
+  rng.shuffle(edit branches)
+  Tree.group(branches)
+}
+
+test "answers lose the same statements when any of them are written as trees" (seed: u64) {
+  var rng = random.new(seed), names = List.filled_by(3 + rng.below(12), item => "{item}")
+  var answers = List<Opinion>(), mixed = List<Opinion>()
+  for _ in 0..rng.below(80) {
+    rng.shuffle(edit names)
+    (said, trust) = (Statement(names[0], names[1], names[2]), rng.below(2))
+    answer = Opinion { content: :answer(said), trust }
+    mixed.push(
+      if rng.below(4) == 0 { answer } else { Opinion.tree(as_tree(said, edit rng), trust: trust) }
+    )
+    answers.push(answer)
+  }
+
+  expect losses_of(mixed) == losses_of(answers)
+}
+
 test "branches are in the order that their items were first mentioned" (seed: u64) {
   var rng = random.new(seed), opinions = ranked_opinions(edit rng)
   rng.shuffle(edit opinions)
