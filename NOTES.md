@@ -28,7 +28,7 @@
 - Items that only skipped answers name are the last branches of the root, in byte order.
 - A result has only the groups that the statements force at each division. Other trees may satisfy them too.
 - Trust isn't a vote: any number of less trusted opinions can't outweigh one. In `build_dropping_conflicts`, nor can equally trusted later ones. In neither way need the number of dropped statements be the least possible.
-- Where a partial tree could lose either of two statements, `build_dropping_conflicts` chooses from that tree and the opinions that outrank it. Writing the same groups in another order may change its choice.
+- Where a partial tree could lose either of two statements, `build_dropping_conflicts` chooses from that tree and the opinions that outrank it. Writing the same groups in another order may change its choice, and so may passing an answer that outranks it as a tree of three items.
 - Agreement settles ties by the items' names, so renaming an item may change its tree. Authors, and the order of a partial tree's branches, have no say.
 - A partial tree loses single statements, and never an item. A statement that two opinions make is dropped once for each.
 - Dropped statements are listed from the most trusted opinion down, and with equal trust the earlier opinion comes first.

@@ -162,7 +162,7 @@ Examples and generated trees test that:
 ## Speed
 `build` takes time in proportion to the size of the opinions times the depth of the result. `build_dropping_conflicts` repeats that search for some conflicts, and can cost far more:
 - It's slow when over a thousand items are widely disputed.
-- Every partial tree that has a conflict takes several searches, so twice as many such trees take about four times as long, however few the items are.
+- Every partial tree of more than three items that has a conflict takes several searches, so twice as many such trees take about four times as long, however few the items are.
 - Each disputed item of a tree is weighed against every two others. That takes time, and often memory, in proportion to the square of the tree's size. One answer against a tree of 10,000 items can take 2 GB, and over 500 MB even if it costs the tree just one statement.
 
 These times are from bench/main.stet, on one core of a machine whose speed varies by half, and include the checks.
@@ -181,7 +181,7 @@ These times are from bench/main.stet, on one core of a machine whose speed varie
 | 20 people's piles, with 5% misplaced | 1,000 | 1 ms | 139 s |
 | 2,000 people's piles of ten items in all, with 10% misplaced | 50 | 3 ms | 9.4 s |
 
-Some other deep trees take about five times as long to correct. test/speed.stet limits that for seven forms of tree.
+A tree of three items costs up to about three times what its answer does. Some other deep trees take about five times as long to correct. test/speed.stet limits that for seven forms of tree.
 
 Agreement weighs moves in rounds, typically five to twenty. For a partial tree, a round takes time in proportion to the square of its size times the depth of the result, so a disputed tree that's very deep takes cubic time. Without conflicts there are no rounds, and three copies of a tree of 1,000,000 items take 9 s. Support and trimming always take time in proportion to the square of each opinion's size. These times are from the same program, with `agreement` as its last argument.
 

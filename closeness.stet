@@ -230,7 +230,7 @@ pub fn build_by_agreement(opinions: [Opinion], leave_out: [Str] = []) -> Comprom
   remaining = reading.opinions()
   ranking = ranking_of(opinions, reading.heard)
   problem = Problem.in_order(remaining, ranking)
-  ranked = ranking.map(index => problem.constraints[index])
+  ranked = ranking.map(index => problem.constraints[index].compact())
   selection = sift_toward(agreed, ranked, problem.names, opinions)
   compromise = checked_compromise(selection, problem, remaining, :earlier_or_later)
   proof forces_out_no_more(remaining, opinions, leave_out, compromise.tree, :earlier_or_later)

@@ -63,7 +63,7 @@ fn vote(edit sieve: Sieve, level: [Constraint]) {
   items = best.items.sorted()
   voters = Voters(level.map(constraint => constraint.as_outline()), items.size)
   answers = sieve.kept.triples.map(triple => Constraint.triple(triple).as_outline())
-  fixed = Voters(answers + sieve.kept.outlines, items.size)
+  fixed = Voters(answers + sieve.kept.trees.map(tree => tree.as_outline()), items.size)
   var untried = crowd_tree(sieve, level).map(division => division.arranged(items))
   loop {
     var trial = copy sieve
@@ -94,7 +94,7 @@ fn crowd_tree(sieve: Sieve, level: [Constraint]) -> Division? {
   runs = level.chunks_by(constraint => constraint.as_outline().leaves)
   counts = Set.of(runs.map(copies => copies.size)).keys().filter(count => count > 1).sorted()
   least =
-    try counts.get(counts.partition_point(count => tree_of_common(sieve, runs, count) is none))
+    try counts.get(counts.partition_point(count => tree_of_common(copy sieve, runs, count) is none))
   tree_of_common(sieve, runs, least)
 }
 

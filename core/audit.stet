@@ -7,7 +7,8 @@ import ./opinion { Opinion }
 import ./statement { Statement }
 import ./tree { Tree }
 
-// Nothing is taken on trust. The problem and the disputed items only say where to look.
+// Nothing is taken on trust. The problem and the disputed items only say where to look. A tree that
+// has no list of those, such as one of three items, is disputed in full.
 pub fn is_exact(
   dropped: Dropped,
   tree: Tree,
@@ -37,8 +38,8 @@ pub fn is_exact(
       :answer(answer) => if not report.is_exact_for_answer(answer, tree) { return false }
       :tree(partial) => {
         :outline(outline) = problem.constraints[at] else return false
-        disputed = disputed_by_opinion.get(at) else return false
         items = outline.leaves.map(leaf => leaf.item)
+        disputed = disputed_by_opinion.get(at) else items
         if not report.is_exact_for_tree(partial, tree, items, disputed) { return false }
       }
     }

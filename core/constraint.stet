@@ -48,6 +48,22 @@ pub fn Constraint.as_outline(self) -> Outline {
   }
 }
 
+// A tree of three items makes one statement, unless it's flat.
+pub fn Outline.only_triple(self) -> Triple? {
+  [_, second, third] = @leaves else return none
+  if second.height == third.height { return none }
+  if second.height < third.height { @triple(0, 1, 2) } else { @triple(1, 2, 0) }
+}
+
+// Returns such a tree as its statement, which is many times quicker to copy and to search with.
+pub fn Constraint.compact(self) -> Constraint {
+  if self is :outline(outline) and outline.only_triple() is some(triple) {
+    :triple(triple)
+  } else {
+    self
+  }
+}
+
 // Each opinion has one constraint, at its own index.
 pub data Problem { names: List<Text>, constraints: List<Constraint> }
 

@@ -9,7 +9,12 @@ import ./shape { Shape }
 
 // Some items, and all that's been said about those items alone. Its parts come in the order of
 // their first items.
-pub data Group { items: List<Item> = [], triples: List<Triple> = [], outlines: List<Outline> = [] }
+pub data Group {
+  items: List<Item> = [],
+  // The partial trees, with those of three items as triples. Their ties are taken first, in order.
+  trees: List<Constraint> = [],
+  triples: List<Triple> = [],
+}
 
 // A tree of numbered items, which are listed from left to right.
 pub data Division {
@@ -32,8 +37,14 @@ pub fn Group.of(item_count: Size, constraints: [Constraint]) -> Group {
 fn Group.add(edit self, constraint: Constraint) {
   match constraint {
     :triple(triple) => @triples.push(triple)
-    :outline(outline) => @outlines.push(outline)
+    :outline(_) => @trees.push(constraint.compact())
   }
+}
+
+pub fn Group.extend(edit self, other: Group) {
+  @items.extend(other.items)
+  @trees.extend(other.trees)
+  @triples.extend(other.triples)
 }
 
 // A group, with the statements that tied it together when its parent was divided.
@@ -70,7 +81,7 @@ pub fn divide(take whole: Group, with_links: Bool = false) -> Division fails Stu
 // order. It lists every item, and any that are new go at the top. The links may be lost.
 pub fn Division.arranged(self, order: [Item]) -> Division {
   if order.size == @items.size and order.is_sorted() { return self }
-  group = Group { items: order, outlines: [Outline.of(@shape, @items, opinion: 0)] }
+  group = Group { items: order, trees: [:outline(Outline.of(@shape, @items, opinion: 0))] }
   divide(group) catch _ { panic("one tree has no conflict") }
 }
 
@@ -114,7 +125,13 @@ fn Group.split(take self, edit slots: [u32], with_ties: Bool) -> List<Part> fail
 }
 
 fn Group.each_tie(self, visit: fn(Triple)) {
-  for outline in @outlines { outline.each_tie(visit) }
+  for tree in @trees {
+    match tree {
+      :outline(outline) => outline.each_tie(visit)
+      :triple(triple) => visit(triple)
+    }
+  }
+
   for triple in @triples { visit(triple) }
 }
 
@@ -127,21 +144,29 @@ fn Group.distribute(take self, part_of: [u32], part_count: Size) -> List<Part> {
     if part_of[triple.odd] == part { parts[part].group.triples.push(triple) }
   }
 
-  // The branches that land in the same part stay one tree.
-  var latest_outline = List.filled(part_count, -1)
-  for index, outline in @outlines {
-    if outline.leaves.size < 3 { continue }
-    bounds = outline.branch_bounds()
-    for branch in 1..bounds.size {
-      leaves = outline.leaves[bounds[branch - 1]..bounds[branch]]
-      part = part_of[leaves[0].item]
-      edit outlines = parts[part].group.outlines
-      if latest_outline[part] != index {
-        outlines.push(Outline { leaves: [], opinion: outline.opinion })
+  var latest_tree = List.filled(part_count, -1)
+  for index, tree in @trees {
+    match tree {
+      :triple(triple) => {
+        part = part_of[triple.first]
+        if part_of[triple.odd] == part { parts[part].group.trees.push(:triple(triple)) }
       }
+      :outline(outline) => if outline.leaves.size >= 3 {
+        // The branches that land in the same part stay one tree.
+        bounds = outline.branch_bounds()
+        for branch in 1..bounds.size {
+          leaves = outline.leaves[bounds[branch - 1]..bounds[branch]]
+          part = part_of[leaves[0].item]
+          edit trees = parts[part].group.trees
+          if latest_tree[part] == index and edit trees[trees.size - 1] is :outline(started) {
+            started.leaves.extend(leaves)
+          } else {
+            trees.push(:outline(Outline { leaves, opinion: outline.opinion }))
+          }
 
-      latest_outline[part] = index
-      outlines[outlines.size - 1].leaves.extend(leaves)
+          latest_tree[part] = index
+        }
+      }
     }
   }
 

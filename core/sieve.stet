@@ -4,7 +4,9 @@
 //
 // Which statements a tree loses depends on the sieve's exact state when that tree is offered. So a
 // less trusted constraint must leave no trace there: not in the items' numbers, in how many items
-// there are, or in where an accepted batch ends.
+// there are, or in where an accepted batch ends. That state also differs between an answer and a
+// tree of three items, so such a tree is still batched and kept as a tree, with an answer's
+// shortcuts.
 
 import graph { UnionFind }
 import ./ancestry { Ancestry }
@@ -16,7 +18,7 @@ import ./shape { Shape }
 
 pub data Selection {
   ledger: Ledger,
-  // The items that were set aside from each partial tree, in the order that they were put back.
+  // The items that were set aside from each larger tree, in the order that they were put back.
   disputed_by_opinion: Map<Size, List<Item>>,
 }
 
@@ -103,7 +105,7 @@ pub fn Sieve.offer_all(edit self, constraints: [Constraint], first_batch_size: S
     }
 
     batch = constraints[at..].first_items(batch_size)
-    stuck = @try_to_keep(batch) else {
+    refusal = @offer_batch(batch) else {
       at += batch.size
       batch_size = batch.size * 2
       continue
@@ -113,17 +115,34 @@ pub fn Sieve.offer_all(edit self, constraints: [Constraint], first_batch_size: S
     batch_size = 1 << ((batch.size - 1) / 2).bit_width()
     if batch.size > 1 { continue }
     at += 1
-    match batch[0] {
+    match batch[0].compact() {
       :outline(outline) => {
         @disputed_by_opinion[outline.opinion] = @keep_undisputed(outline)
         @offer_in_pieces(outline, _ => false)
       }
-      :triple(triple) => {
-        @ledger.learn(stuck, triple)
-        @ledger.give_up(triple, :split)
+      :triple(triple) => match refusal {
+        :impossible(reason) => @ledger.give_up(triple, reason)
+        :stuck(stuck) => {
+          @ledger.learn(stuck, triple)
+          @ledger.give_up(triple, :split)
+        }
       }
     }
   }
+}
+
+type Refusal = impossible(Reason) | stuck(Stuck)
+
+// A tree of three items that's plainly impossible refuses its batch, just as a search would.
+fn Sieve.offer_batch(edit self, batch: [Constraint]) -> Refusal? {
+  @thin_if_grown()
+  for constraint in batch {
+    if constraint is :outline(outline) and @verdict_on_tree(outline) is :impossible(reason) {
+      return :impossible(reason)
+    }
+  }
+
+  :stuck(try @try_to_keep(batch))
 }
 
 // What the kept statements say about another one, as far as can be seen without a search.
@@ -151,6 +170,10 @@ fn Sieve.verdict(self, triple: Triple) -> Verdict {
   if @ledger.splits.rule_out(triple) { :impossible(:split) } else { :unknown }
 }
 
+fn Sieve.verdict_on_tree(self, outline: Outline) -> Verdict {
+  @verdict(outline.only_triple() else return :unknown)
+}
+
 fn Sieve.settle_without_search(edit self, triple: Triple) -> Bool {
   match @verdict(triple) {
     :implied => {}
@@ -165,36 +188,53 @@ fn Sieve.settle_without_search(edit self, triple: Triple) -> Bool {
 // Drops what's plainly impossible and keeps the rest, or else takes none of it and says what's
 // stuck.
 fn Sieve.try_to_keep(edit self, batch: [Constraint]) -> Stuck? {
-  if @kept.triples.size > @size_after_thinning * 5 / 4 {
-    @kept.triples = @thinned(replace(edit @kept.triples, []))
-    @size_after_thinning = @kept.triples.size
-  }
-
-  var trial = copy @kept, added = List<Triple>(), impossible = List<(Triple, Reason)>()
+  @thin_if_grown()
+  var added = Group {}, impossible = List<(Triple, Reason)>(), needs_search = false
   for constraint in batch {
     constraint.each_item(item => {
-      while trial.items.size <= item { trial.items.push(Item(trial.items.size)) }
+      for next in @kept.items.size + added.items.size..=item { added.items.push(Item(next)) }
     })
 
     match constraint {
-      :outline(outline) => trial.outlines.push(outline)
+      :outline(outline) => {
+        added.trees.push(constraint.compact())
+        if @verdict_on_tree(outline) is not :implied | :fits { needs_search = true }
+      }
       :triple(triple) => match @verdict(triple) {
         :implied => {}
         :impossible(reason) => impossible.push((triple, reason))
-        :fits | :unknown => added.push(triple)
+        :fits => added.triples.push(triple)
+        :unknown => {
+          added.triples.push(triple)
+          needs_search = true
+        }
       }
     }
   }
 
-  trial.triples.append(@thinned(added))
-  division = divide(trial, with_links: true) catch stuck { return stuck }
+  added.triples = @thinned(replace(edit added.triples, []))
+  var division: Division? = none
+  if needs_search {
+    var trial = copy @kept
+    trial.extend(added)
+    division = divide(trial, with_links: true) catch stuck { return stuck }
+  }
 
   // These were ruled out by the old division, which owes nothing to the rest of the batch.
   for (triple, reason) in impossible { @ledger.give_up(triple, reason) }
-  @ancestry = Ancestry(division.shape)
-  @ledger.move_to(division)
-  @kept = trial
+  if take division is some(found) {
+    @ancestry = Ancestry(found.shape)
+    @ledger.move_to(found)
+  }
+
+  @kept.extend(added)
   none
+}
+
+fn Sieve.thin_if_grown(edit self) {
+  if @kept.triples.size <= @size_after_thinning * 5 / 4 { return }
+  @kept.triples = @thinned(replace(edit @kept.triples, []))
+  @size_after_thinning = @kept.triples.size
 }
 
 // Leaves out statements that follow from others with the same odd one, to speed up searches. If a
@@ -258,7 +298,7 @@ fn Sieve.keep_undisputed(edit self, outline: Outline) -> Set<Item> {
     _ = disputed.swap_remove(item)
     if @try_to_keep_without(outline, disputed) is none {
       // It's part of the one that was just kept.
-      _ = @kept.outlines.remove(@kept.outlines.size - 2)
+      _ = @kept.trees.remove(@kept.trees.size - 2)
     } else {
       disputed.add(item)
     }
