@@ -48,11 +48,15 @@ pub fn Constraint.as_outline(self) -> Outline {
   }
 }
 
+// Whether it has no group but its root, and so makes no statement.
+pub fn Outline.is_flat(self) -> Bool {
+  @leaves.size < 3 or @leaves[2..].all(leaf => leaf.height == @leaves[1].height)
+}
+
 // A tree of three items makes one statement, unless it's flat.
 pub fn Outline.only_triple(self) -> Triple? {
-  [_, second, third] = @leaves else return none
-  if second.height == third.height { return none }
-  if second.height < third.height { @triple(0, 1, 2) } else { @triple(1, 2, 0) }
+  if @leaves.size != 3 or @is_flat() { return none }
+  if @leaves[1].height < @leaves[2].height { @triple(0, 1, 2) } else { @triple(1, 2, 0) }
 }
 
 // Returns such a tree as its statement, which is many times quicker to copy and to search with.

@@ -5,8 +5,8 @@
 // Which statements a tree loses depends on the sieve's exact state when that tree is offered. So a
 // less trusted constraint must leave no trace there: not in the items' numbers, in how many items
 // there are, or in where an accepted batch ends. That state also differs between an answer and a
-// tree of three items, so such a tree is still batched and kept as a tree, with an answer's
-// shortcuts.
+// tree of three items. So while a larger tree is still to come, such a tree is batched and kept as
+// a tree, and only shares an answer's shortcuts.
 
 import graph { UnionFind }
 import ./ancestry { Ancestry }
@@ -23,7 +23,16 @@ pub data Selection {
 }
 
 // `ranked` has the most trusted constraint first, and numbers the items as it meets them.
-pub fn sift(ranked: [Constraint]) -> Selection {
+pub fn sift(take ranked: List<Constraint>) -> Selection {
+  // After the last tree that could lose either of two statements, the sieve's state has no say.
+  for edit constraint in reverse ranked {
+    if constraint is :outline(outline) and outline.leaves.size > 3 and not outline.is_flat() {
+      break
+    }
+
+    constraint = constraint.compact()
+  }
+
   var sieve = Sieve.new()
   sieve.offer_all(ranked, ranked.size)
   sieve.into_selection()

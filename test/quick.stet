@@ -86,7 +86,7 @@ fn check_answers_as_trees(count: Size) {
 }
 
 // What else a study of answers has.
-type Mix = nothing | tree_first | tree_last | many_trusts
+type Mix = nothing | tree_first | tree_last | many_trusts | new_items
 
 fn Mix.opinions(self, answers: [Opinion]) -> List<Opinion> {
   var rng = random.new(1)
@@ -96,6 +96,14 @@ fn Mix.opinions(self, answers: [Opinion]) -> List<Opinion> {
     :tree_first => larger + answers
     :tree_last => answers + larger
     :many_trusts => answers.map(answer => Opinion { ..answer, trust: rng.below(20) })
+    :new_items => List.filled_by(answers.size, at => {
+      // One dispute keeps coming up, while the other answers each bring in an item.
+      match at % 4 {
+        0 => Opinion.answer("a", "b", odd: "c")
+        2 => Opinion.answer("a", "c", odd: "b")
+        else => Opinion.answer("a", "new {at}", odd: "b")
+      }
+    })
   }
 }
 

@@ -135,6 +135,10 @@ test "answers lose the same statements when any of them are written as trees" (s
   }
 
   expect losses_of(mixed) == losses_of(answers)
+
+  // Small trees take another path when a larger one ranks below them.
+  mixed.push(Opinion.tree(random_tree(names, edit rng)))
+  expect losses_of(mixed)[..answers.size] == losses_of(answers)
 }
 
 test "branches are in the order that their items were first mentioned" (seed: u64) {
