@@ -2,6 +2,7 @@
 
 import closeness {
   Compromise, Opinion, Statement, Tree, build, build_by_agreement, build_dropping_conflicts,
+  support, trim,
 }
 import random { Rng }
 import unix { Process }
@@ -14,13 +15,13 @@ fn cpu_time() -> Duration {
   Duration.from_ms(user / 1000)
 }
 
-fn timed<T: Owned>(call: fn() -> T) -> (T, Duration) {
+fn timed<T: Owned, E>(call: fn() -> T fails E) -> (T, Duration) {
   start = cpu_time()
   outcome = call()
   (outcome, cpu_time() - start)
 }
 
-fn quickly<T: Owned>(job: Str, call: fn() -> T, limit: Duration = time_limit) -> T {
+fn quickly<T: Owned, E>(job: Str, call: fn() -> T fails E, limit: Duration = time_limit) -> T {
   (outcome, time) = timed(call)
   if time > limit {
     Log.line("{job} took {time}, with a limit of {limit}")
@@ -132,7 +133,28 @@ fn check_trees_cost_as_answers(way: Way, mix: Mix, count: Size) {
   }
 }
 
+fn flat_tree(names: [Text]) -> Tree { Tree.group(names.map(name => Tree.leaf(name))) }
+
+fn check_unplaced_items(size: Size) {
+  flat = flat_tree(["a", "b", "c"] + List.filled_by(size - 3, at => "x{at}"))
+  var opinions: List<Opinion> = [Opinion.tree(flat), Opinion.answer("a", "b", odd: "c")]
+  tree = quickly("building", () => build(opinions))
+  groups = quickly("support", () => {
+    support(tree, opinions).groups
+      .map(group => "{group.items.join(" ")} {group.backing}/{group.votes}")
+  })
+
+  if groups != ["a b 1/{size - 1}"] { panic("support gave {groups}") }
+  if quickly("trimming", () => trim(tree, opinions, 0)) != tree { panic("a group was trimmed") }
+  if quickly("trimming", () => trim(tree, opinions, 50)) != flat { panic("a group was left") }
+
+  opinions.push(Opinion.answer("a", "c", odd: "b"))
+  lost = quickly("agreement", () => build_by_agreement(opinions)).dropped.count_by_opinion
+  if lost is not [0, 0, 1] | [0, 1, 0] { panic("agreement dropped {lost}") }
+}
+
 fn main() {
+  for size in [25_000, 100_000] { check_unplaced_items(size) }
   for size in [20_000, 200_000] { check_long_conflict(size) }
   for count in [4000, 20_000] {
     for way in Way.all {
