@@ -55,6 +55,11 @@ fn random_case(seed: u64) -> (Tree, List<Opinion>) {
   tree = random_tree(names[rng.below(3)..], edit rng)
   var opinions = random_opinions(item_count, edit rng)
   opinions.grow_by(rng.below(3), Opinion.tree(tree))
+  for _ in 0..rng.below(3) {
+    unplaced = names.filter(_ => rng.below(4) > 0) + ["stranger"]
+    opinions.push(Opinion.tree(Tree.group(unplaced.map(item => Tree.leaf(item)))))
+  }
+
   (tree, opinions)
 }
 
