@@ -183,7 +183,7 @@ These times are from bench/main.stet, on one core of a machine whose speed varie
 
 A tree of three items costs up to about three times what its answer does. It can cost more if a larger tree ranks below it, and thousands of such trees bring in new items between disputed ones. Some other deep trees take about five times as long to correct. test/speed.stet limits that for seven forms of tree.
 
-Agreement weighs moves in rounds, typically five to twenty. For a partial tree, a round takes time in proportion to the square of its size times the depth of the result, so a disputed tree that's very deep takes cubic time. Without conflicts there are no rounds, and three copies of a tree of 1,000,000 items take 9 s. Support and trimming always take time in proportion to the square of each opinion's size. These times are from the same program, with `agreement` as its last argument.
+Agreement weighs moves in rounds, typically five to twenty. For a partial tree, a round takes time in proportion to the square of its size times the depth of the result, so a disputed tree that's very deep takes cubic time. Without conflicts there are no rounds, and three copies of a tree of 1,000,000 items take 9 s. Support and trimming take time in proportion to the square of each opinion's size, unless it's a flat tree. These times are from the same program, with `agreement` as its last argument.
 
 | Opinions | Items | Agreement | Support | Trimming |
 |-|-:|-:|-:|-:|

@@ -6,7 +6,7 @@
 
 import ./ancestry { Ancestry }
 import ./constraint { Outline }
-import ./shape { Shape }
+import ./shape { Node, Shape }
 
 // The votes on a group's own statements.
 pub data Votes { backing: Int = 0, cast: Int = 0 }
@@ -27,6 +27,9 @@ pub fn Tally.of(shape: Shape, positions: [Size], outlines: [Outline]) -> Tally {
   for outline in outlines {
     if outline.leaves.size < 3 { continue }
     var members = members_of(outline, shape, ancestry, positions)
+    tally.cast_votes(members, shape)
+    if outline.is_flat() { continue }
+
     var piles = List.filled(members.size, Size(0)), counts = List.filled(members.size, 0)
     for at in 0..members.size {
       odd = members[at]
@@ -72,7 +75,33 @@ fn members_of(
   members
 }
 
-// Counts all that one opinion has to say with this odd one.
+// An opinion votes on each of a group's own statements whose items it has, whatever it says.
+fn Tally.cast_votes(edit self, members: [Member], shape: Shape) {
+  // Each has a group's first member, and waits for the end of the group's next child.
+  var open = List<(Size, Size)>()
+  for end in 1..=members.size {
+    joint = if end < members.size { members[end].joint } else { shape.nodes.size }
+    var start = end - 1
+    while open.last() is some((group, first)) and group <= joint {
+      if shape.parents[group] is some(parent) {
+        odd_ones = count_in(shape.nodes[parent], members) - count_in(shape.nodes[group], members)
+        @by_node[group].cast += (start - first) * (end - start) * odd_ones
+      }
+
+      start = first
+      _ = open.pop()
+    }
+
+    open.push((joint, start))
+  }
+}
+
+fn count_in(node: Node, members: [Member]) -> Int {
+  members.partition_point(member => member.position < node.end)
+    - members.partition_point(member => member.position < node.start)
+}
+
+// Counts all the statements that one opinion makes with this odd one.
 fn Tally.add(edit self, odd: Size, members: [Member], shape: Shape, edit counts: [Int]) {
   made = count_pairs(members, edit counts, (at, pairs) => { @by_position[at].made += pairs })
   @by_position[odd].made += made
@@ -86,16 +115,12 @@ fn Tally.add(edit self, odd: Size, members: [Member], shape: Shape, edit counts:
       // A group's own pairs are all of its pairs, less those within one child.
       edit votes = @by_node[group]
       votes.backing += kept
-      votes.cast += pairs_among(branch.size)
       for child in runs(branch, joint => joint == group) {
         votes.backing -= count_pairs(child, edit counts, (_, _) => {})
-        votes.cast -= pairs_among(child.size)
       }
     }
   }
 }
-
-fn pairs_among(count: Size) -> Int { count * (count - 1) / 2 }
 
 // Cuts the members at some of their joints, and returns the pieces that have a pair.
 fn runs(members: [Member], is_cut: fn(Size) -> Bool) -> List<[Member]> {

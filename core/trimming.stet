@@ -29,7 +29,8 @@ pub fn trimmed(tree: Tree, opinions: [Opinion], percent: Int) -> Tree {
 
   by_node = tally_of(tree, opinions).by_node
   is_kept = List.filled_by(by_node.size, at => {
-    at == by_node.size - 1 or by_node[at].backing * 100 > by_node[at].cast * percent
+    // A flat tree of a million items can cast more than a hundredth of the largest Int.
+    at == by_node.size - 1 or i128(by_node[at].backing) * 100 > i128(by_node[at].cast) * percent
   })
 
   Tree.of_shape(tree.shape.with_only(is_kept), tree.items) catch _ {

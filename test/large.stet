@@ -30,7 +30,16 @@ fn check_leaving_out(text: Str, leave_out: [Str], expected_text: Str) {
   if trees.any(tree => tree != expected) { panic("leaving items out changed the rest of a tree") }
 }
 
+// A flat tree casts over 10^17 votes on the larger pile.
+fn check_trimming_by_flat_tree() {
+  items = List.filled_by(1_200_000, item => "{item}")
+  tree = Tree.parse("(({items[..800_000].join(",")}), {items[800_000..].join(",")})")
+  flat = Tree.parse("({items.join(",")})")
+  if trim(tree, [Opinion.tree(flat)], 100) != flat { panic("a group without backing was left") }
+}
+
 fn main() {
+  check_trimming_by_flat_tree()
   for text in [balanced(0, 100_000), chain(3000)] {
     tree = Tree.parse(text)
     if build([Opinion.tree(tree)]) != tree { panic("a tree didn't come back as it was") }
