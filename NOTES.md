@@ -22,7 +22,7 @@
 ## Other rules
 - Items are compared byte for byte, so `Cat` and `cat` are two items. Any text is a name, even an empty one.
 - A tree or a statement that names an item twice is refused, with `RepeatedItem`.
-- A flat group, such as `(a, b, c)`, makes no statement about its members alone, so another opinion may divide it.
+- A flat group, such as `(a, b, c)`, makes no statement about its members alone, so another opinion may divide it. A flat tree makes none at all, but still casts its votes.
 - A group of one is just its member. No opinions give an empty tree, whose text is empty and which has no root.
 - A result's branches are in the order that their items were first mentioned. An answer mentions its pair in byte order, and then its odd one.
 - Items that only skipped answers name are the last branches of the root, in byte order.

@@ -202,4 +202,6 @@ Agreement weighs moves in rounds, typically five to twenty. For a partial tree, 
 
 The two unrelated trees, and the contradicted tree of 10,000, each take nearly 2 GB. Each trust has its own rounds, so those 2,000 people take 18 s if no two are equally trusted.
 
+A flat tree of 100,000 unplaced items adds under a second to agreement, support and trimming. In `build_dropping_conflicts` it slows each search that comes after it, so it adds 7 s to 20,000 noisy answers about 200 items. Give it the lowest trust to avoid that.
+
 Leaving items out makes a smaller copy of each opinion first. That adds about 0.2 s for 250,000 answers. With no list, nothing is copied for it.

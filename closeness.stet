@@ -12,7 +12,7 @@ import ./core/constraint { Problem }
 import ./core/divide { Group, divide }
 import ./core/dropped as dropped_module { dropped_of }
 import ./core/fairness { is_fair }
-import ./core/opinion as opinion_module { Peers, has_each_other_item_once, is_forced_out }
+import ./core/opinion as opinion_module { Peers, has_each_other_item_once, is_flat, is_forced_out }
 import ./core/reading { Reading, forces_out_no_more, set_of }
 import ./core/sieve { Selection, sift }
 import ./core/statement as statement_module
@@ -228,8 +228,11 @@ pub fn build_by_agreement(opinions: [Opinion], leave_out: [Str] = []) -> Comprom
   agreed = agreed_tree(ballots_of(opinions, set_of(leave_out)))
   reading = Reading(opinions, leave_out)
   remaining = reading.opinions()
-  ranking = ranking_of(opinions, reading.heard)
-  problem = Problem.in_order(remaining, ranking)
+
+  // The items that only flat trees have are numbered last, so that the search never meets them.
+  flat = reading.heard.filter(index => is_flat(remaining[index]))
+  ranking = ranking_of(opinions, reading.heard.filter(index => not is_flat(remaining[index])))
+  problem = Problem.in_order(remaining, ranking + flat)
   ranked = ranking.map(index => problem.constraints[index].compact())
   selection = sift_toward(agreed, ranked, problem.names, opinions)
   compromise = checked_compromise(selection, problem, remaining, :earlier_or_later)

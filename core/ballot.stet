@@ -3,12 +3,12 @@
 
 import ./constraint { Constraint, Item, Leaf, Outline, Problem, Triple }
 import ./divide { Division }
-import ./opinion { Opinion }
+import ./opinion { Opinion, is_flat }
 import ./statement { Statement }
 import ./tree { Tree }
 
 // The items and heights of an outline. An answer has no heights, and its odd one comes last.
-// A skipped answer's ballot isn't heard, and only serves to bring its other items into the tree.
+// A flat tree or a skipped answer isn't heard, and only serves to bring its items into the tree.
 pub data Ballot { is_heard: Bool = true, trust: Int, names: List<Text>, heights: List<u32> }
 
 Ballot is Ordered
@@ -57,14 +57,13 @@ pub proof fn ballots_ignore_order(opinions: [Opinion], reordered: [Opinion], lef
 }
 
 fn Ballot.without(opinion: Opinion, left_out: Set<Text>) -> Ballot {
-  if left_out.is_empty() { return Ballot.of(opinion) }
-  Ballot { ..Ballot.of(opinion.without(left_out)), is_heard: not opinion.is_skipped(left_out) }
+  if left_out.is_empty() { Ballot.of(opinion) } else { Ballot.of(opinion.without(left_out)) }
 }
 
 fn Ballot.of(opinion: Opinion) -> Ballot {
   match opinion.content {
     :answer(answer) => Ballot.of_answer(answer, opinion.trust)
-    :tree(tree) => Ballot.of_tree(tree, opinion.trust)
+    :tree(tree) => Ballot { ..Ballot.of_tree(tree, opinion.trust), is_heard: not is_flat(opinion) }
   }
 }
 

@@ -46,7 +46,8 @@ fn Guide.broken_with_odd(self, outline: Outline, item: Item) -> Triple? {
 // those statements divide the others into sets, and each item only needs one tie to its set.
 pub fn Guide.satisfied_of(self, outline: Outline, disputed: Set<Item>) -> List<Constraint> {
   var satisfied: List<Constraint> = [:outline(outline.restricted(item => not disputed.has(item)))]
-  var as_odd = List<Item?>.filled(@layout.positions.size, none), as_second = copy as_odd
+  last_item = outline.leaves.map(leaf => leaf.item).max() else return satisfied
+  var as_odd = List<Item?>.filled(Size(last_item) + 1, none), as_second = copy as_odd
   outline.put_back(disputed, (present, next) => {
     present.each_triple_with(next, triple => {
       edit latest = if triple.odd == next { as_second[triple.second] } else { as_odd[triple.odd] }
