@@ -1,7 +1,7 @@
 # Notes
 
 ## Open questions about the spec
-- Should an item stay in the tree if only skipped answers name it? For now it does, since rule 2 says that no item is lost and it wasn't left out. So the one answer `ax|b`, leaving out x, gives `(a, b)`.
+None.
 
 ## Rules that must always hold
 1. The tree that `build` gives satisfies every answer, and every statement that any of my partial trees makes.
@@ -25,11 +25,11 @@
 - A flat group, such as `(a, b, c)`, makes no statement about its members alone, so another opinion may divide it. A flat tree makes none at all, but still casts its votes.
 - A group of one is just its member. No opinions give an empty tree, whose text is empty and which has no root.
 - A result's branches are in the order that their items were first mentioned. An answer mentions its pair in byte order, and then its odd one.
-- Items that only skipped answers name are the last branches of the root, in byte order.
+- Items that only skipped answers name stay in the tree, as the last branches of the root, in byte order. So the one answer `ax|b`, leaving out x, gives `(a, b)`.
 - A result has only the groups that the statements force at each division. Other trees may satisfy them too.
 - Trust isn't a vote: any number of less trusted opinions can't outweigh one. In `build_dropping_conflicts`, nor can equally trusted later ones. In neither way need the number of dropped statements be the least possible.
 - Where a partial tree could lose either of two statements, `build_dropping_conflicts` chooses from that tree and the opinions that outrank it. Writing the same groups in another order may change its choice, and so may passing an answer that outranks it as a tree of three items.
-- Agreement settles ties by the items' names, so renaming an item may change its tree. Authors, and the order of a partial tree's branches, have no say.
+- Agreement settles ties by the items' names, so renaming an item may change its tree. Unplaced items are allowed to change how a tie falls too. Authors, and the order of a partial tree's branches, have no say.
 - A partial tree loses single statements, and never an item. A statement that two opinions make is dropped once for each.
 - Dropped statements are listed from the most trusted opinion down, and with equal trust the earlier opinion comes first.
 - The support of a tree of one item lists that item, with no statements.
