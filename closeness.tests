@@ -1,21 +1,12 @@
-fn partial(text: Str, trust: Int = 0) -> Opinion { Opinion.tree(Tree.parse(text), trust: trust) }
+import ./tests/shorthand { answer, answers, copies_of, partial, statement_of, tangle_of }
 
-// Each item is a letter, and "abc" says that a and b are closer to each other than to c.
-fn answer(letters: Str, trust: Int = 0) -> Opinion {
-  Opinion.answer(letters[..1], letters[1..2], letters[2..], trust: trust)
-}
-
-fn small_tree(letters: Str) -> Opinion {
-  partial("(({letters[..1]}, {letters[1..2]}), {letters[2..]})")
-}
-
-fn tangle_of(opinions: [Opinion]) -> Tangle {
-  _ = build(opinions) catch tangle { return tangle }
-  panic("these opinions should conflict")
+fn small_tree(text: Str) -> Opinion {
+  said = statement_of(text)
+  partial("(({said.first}, {said.second}), {said.odd})")
 }
 
 test "answers build a tree" {
-  expect "{build([answer("abc"), answer("cda"), answer("ade")])}" == "(((a, b), (c, d)), e)"
+  expect "{build([answer("ab|c"), answer("cd|a"), answer("ad|e")])}" == "(((a, b), (c, d)), e)"
 }
 
 test "partial trees join where they share items" {
@@ -28,11 +19,11 @@ test "partial trees join where they share items" {
 }
 
 test "items that nothing ties stay at the top, in the order that they were mentioned" {
-  expect "{build([partial("z"), answer("abc"), partial("(y, a, x)")])}" == "(z, (a, b), c, y, x)"
+  expect "{build([partial("z"), answer("ab|c"), partial("(y, a, x)")])}" == "(z, (a, b), c, y, x)"
 }
 
 test "another opinion may divide a group of three" {
-  expect "{build([partial("((a, b, c), d)"), answer("bca")])}" == "((a, (b, c)), d)"
+  expect "{build([partial("((a, b, c), d)"), answer("bc|a")])}" == "((a, (b, c)), d)"
 }
 
 test "there may be too few items for any statement" {
@@ -42,13 +33,13 @@ test "there may be too few items for any statement" {
 }
 
 test "a group is kept apart from every outsider, and not just the nearest" {
-  tangle = tangle_of([partial("((a, b), c, d, e)"), answer("aeb")])
+  tangle = tangle_of([partial("((a, b), c, d, e)"), answer("ae|b")])
   expect tangle.citations.map(citation => citation.statement)
     == [Statement("a", "e", "b"), Statement("a", "b", "e")]
 }
 
 test "a conflict can take more than two statements" {
-  opinions = [answer("abc"), answer("bcd"), answer("cda")]
+  opinions = [answer("ab|c"), answer("bc|d"), answer("cd|a")]
   expect tangle_of(opinions).items.sorted() == ["a", "b", "c", "d"]
   expect build(opinions[1..]).items.size == 4
 }
@@ -56,7 +47,7 @@ test "a conflict can take more than two statements" {
 test "a tangle leaves out bystanders, and names the authors" {
   ann = Opinion.tree(Tree.parse("((a, b, c, d, e), (f, g, h, i))"), "Ann")
   bo = Opinion.answer("a", "f", odd: "d", author: "Bo")
-  expect "{tangle_of([ann, answer("xyz"), bo])}" == """
+  expect "{tangle_of([ann, answer("xy|z"), bo])}" == """
     no tree can divide a, f, d:
     - Bo: a and f are closer to each other than to d
     - Ann: a and d are closer to each other than to f
@@ -71,22 +62,22 @@ test "a failure doesn't blame an opinion that only brings in a new item" {
   names = ["a"] + List.filled_by(1000, at => "x{at + 1}")
   newcomers = List.filled_by(1000, at => Opinion.answer(names[at], names[at + 1], odd: "b"))
   studies = [
-    ["abc", "acb", "adb"].map(letters => answer(letters)),
+    answers(["ab|c", "ac|b", "ad|b"]),
     ["((a, b), c)", "((a, c), b)", "((a, d), b)"].map(text => partial(text)),
-    [answer("abc"), answer("acb")] + newcomers,
+    [answer("ab|c"), answer("ac|b")] + newcomers,
   ]
   tangle = tangle_of(studies[each(0..3)])
   expect tangle.items.sorted() == ["a", "b", "c"] and cited_opinions(tangle) == [0, 1]
 }
 
 test "a failure cites just one of two conflicts" {
-  opinions = ["abc", "acb", "def", "dfe", "adb", "bge"].map(letters => answer(letters))
+  opinions = answers(["ab|c", "ac|b", "de|f", "df|e", "ad|b", "bg|e"])
   expect cited_opinions(tangle_of(opinions)) is [0, 1] | [2, 3]
 }
 
 test "the less trusted answer is dropped, wherever it comes" {
-  weak = answer("abc", Int.min_value())
-  strong = answer("bca", Int.max_value())
+  weak = answer("ab|c", Int.min_value())
+  strong = answer("bc|a", Int.max_value())
   weak_at = each(0, 1)
   compromise = build_dropping_conflicts(if weak_at == 0 { [weak, strong] } else { [strong, weak] })
   lost = Citation { statement: Statement("a", "b", "c"), opinion: weak_at, author: "" }
@@ -96,18 +87,18 @@ test "the less trusted answer is dropped, wherever it comes" {
 }
 
 test "with equal trust the earlier opinion wins, however many disagree" {
-  compromise = build_dropping_conflicts([answer("abc"), answer("bca"), answer("bca")])
+  compromise = build_dropping_conflicts([answer("ab|c"), answer("bc|a"), answer("bc|a")])
   expect compromise.dropped.count_by_opinion == [0, 1, 1]
 }
 
 test "a statement isn't dropped for conflicting with one that's dropped itself" {
-  opinions = [answer("bca", 4), answer("abc", 3), answer("bcd", 2), answer("cda", 1)]
+  opinions = [answer("bc|a", 4), answer("ab|c", 3), answer("bc|d", 2), answer("cd|a", 1)]
   expect tangle_of(opinions[1..]).citations.size == 3
   expect build_dropping_conflicts(opinions).dropped.count_by_opinion == [0, 1, 0, 0]
 }
 
 test "a tree that loses one statement still outranks weaker answers with its others" {
-  opinions = [answer("bca", 3), partial("(((a, b), c), d)", 2), answer("adb", 1)]
+  opinions = [answer("bc|a", 3), partial("(((a, b), c), d)", 2), answer("ad|b", 1)]
   compromise = build_dropping_conflicts(opinions)
   expect "{compromise.tree}" == "(((b, c), a), d)"
   expect compromise.dropped.count_by_opinion == [0, 1, 1]
@@ -119,29 +110,29 @@ fn trusted_losses(opinions: [Opinion]) -> Set<Statement> {
 }
 
 test "a weaker answer that comes first doesn't choose what a tree loses" {
-  trusted = [answer("bdc", 2), answer("bda", 2), partial("((c, b), (d, a))", 1)]
-  expect trusted_losses([answer("abc")] + trusted) == trusted_losses(trusted)
+  trusted = [answer("bd|c", 2), answer("bd|a", 2), partial("((c, b), (d, a))", 1)]
+  expect trusted_losses([answer("ab|c")] + trusted) == trusted_losses(trusted)
 }
 
 test "a weaker answer that comes last doesn't choose what a tree loses" {
-  answers = ["bed", "ced", "abd", "cfa", "bfe"].map(letters => answer(letters, 2))
-  trusted = answers + [partial("((f, a), (b, e))", 1)]
-  expect trusted_losses(trusted + [answer("deb")]) == trusted_losses(trusted)
+  said = answers(["be|d", "ce|d", "ab|d", "cf|a", "bf|e"], 2)
+  trusted = said + [partial("((f, a), (b, e))", 1)]
+  expect trusted_losses(trusted + [answer("de|b")]) == trusted_losses(trusted)
 }
 
 test "an item that nobody has placed doesn't choose what a tree loses" {
-  answers = ["adb", "deb", "bea", "bea", "ace", "acb", "acb"].map(letters => answer(letters, 2))
-  trusted = answers + [partial("((e, (d, a)), (c, b))", 1)]
+  said = answers(["ad|b", "de|b", "be|a", "be|a", "ac|e", "ac|b", "ac|b"], 2)
+  trusted = said + [partial("((e, (d, a)), (c, b))", 1)]
   expect trusted_losses(trusted + [partial("z")]) == trusted_losses(trusted + [partial("")])
 }
 
 // The rules allow either tree, but people keep their results, so the choice mustn't drift.
 test "a tree loses other statements to small trees than to the same answers" {
-  (said, larger) = (["acb", "bac"], partial("((b, c), (d, a))"))
-  answers = said.map(letters => answer(letters)) + [larger]
-  trees = said.map(letters => small_tree(letters)) + [larger]
-  expect "{build_dropping_conflicts(answers).tree}" == "(((a, c), b), d)"
-  expect "{build_dropping_conflicts(trees).tree}" == "(((a, d), c), b)"
+  (said, larger) = (["ac|b", "ba|c"], partial("((b, c), (d, a))"))
+  as_answers = answers(said) + [larger]
+  as_trees = said.map(text => small_tree(text)) + [larger]
+  expect "{build_dropping_conflicts(as_answers).tree}" == "(((a, c), b), d)"
+  expect "{build_dropping_conflicts(as_trees).tree}" == "(((a, d), c), b)"
 }
 
 expect build_dropping_conflicts([]).tree.items.is_empty()
@@ -151,7 +142,7 @@ fn lost_statements(compromise: Compromise) -> List<Statement> {
 }
 
 test "by agreement, two answers beat an earlier one" {
-  opinions = [answer("acb"), answer("abc"), answer("abc")]
+  opinions = [answer("ac|b"), answer("ab|c"), answer("ab|c")]
   agreed = build_by_agreement(opinions)
   expect "{agreed.tree}" == "((a, b), c)" and agreed.dropped.count_by_opinion == [1, 0, 0]
   by_order = build_dropping_conflicts(opinions)
@@ -159,32 +150,24 @@ test "by agreement, two answers beat an earlier one" {
 }
 
 test "agreement settles a tie in the same way in either order" {
-  lost = lost_statements(build_by_agreement([answer("acb"), answer("abc")]))
+  lost = lost_statements(build_by_agreement([answer("ac|b"), answer("ab|c")]))
   expect lost.size == 1
-    and lost == lost_statements(build_by_agreement([answer("abc"), answer("acb")]))
+    and lost == lost_statements(build_by_agreement([answer("ab|c"), answer("ac|b")]))
 }
 
 test "agreement puts trust before numbers" {
-  weak = ["acb", "acb", "acb", "adb", "bda", "bda"].map(letters => answer(letters))
-  agreed = build_by_agreement(weak + [answer("abc", 1)])
+  weak = answers(["ac|b", "ac|b", "ac|b", "ad|b", "bd|a", "bd|a"])
+  agreed = build_by_agreement(weak + [answer("ab|c", 1)])
   expect "{agreed.tree}" == "((a, (b, d)), c)"
   expect agreed.dropped.list().map(citation => citation.opinion) == [0, 1, 2, 3]
 }
 
-fn copies_of(opinions: [Opinion], count: Size) -> List<Opinion> {
-  opinions.flat_map(opinion => List.filled(count, opinion))
-}
-
-const crowd_says: List<Text> = ["aec", "cde", "abe"]
+const crowd_says: List<Text> = ["ae|c", "cd|e", "ab|e"]
 
 test "a crowd that agrees beats a few dissenters" {
   (crowd_size, dissent_size) = each((1000, 1), (10, 2))
   as_trees = each(false, true)
-  said = (crowd_says + ["ace"]).map(letters => if as_trees {
-    small_tree(letters)
-  } else {
-    answer(letters)
-  })
+  said = (crowd_says + ["ac|e"]).map(text => if as_trees { small_tree(text) } else { answer(text) })
 
   (crowd, dissenters) = (copies_of(said[..3], crowd_size), copies_of(said[3..], dissent_size))
   agreed = build_by_agreement(crowd + dissenters)
@@ -194,15 +177,15 @@ test "a crowd that agrees beats a few dissenters" {
 }
 
 test "a more trusted dissenter still beats a crowd" {
-  crowd = copies_of(crowd_says.map(letters => answer(letters)), 1000)
-  agreed = build_by_agreement(crowd + [answer("ace", 1)])
+  crowd = copies_of(answers(crowd_says), 1000)
+  agreed = build_by_agreement(crowd + [answer("ac|e", 1)])
   expect agreed.tree.satisfies(Statement("a", "c", "e"))
   expect lost_statements(agreed) == List.filled(1000, Statement("a", "e", "c"))
 }
 
 test "trees and answers outvote a tree, in all 120 orders" {
   trees = ["((a, c), (b, d))", "((a, b), (c, d))", "((a, b), c, d)"].map(text => partial(text))
-  given = trees + [answer("cda"), answer("abd")]
+  given = trees + [answer("cd|a"), answer("ab|d")]
   expected = Tree.parse("((a, b), (c, d))")
   expect build_by_agreement(given).tree == expected
 
@@ -225,14 +208,14 @@ test "agreement may have too few items for any statement" {
 test "opinions without statements only add their items to an agreement" {
   trust = each(-1, 0, 1)
   silent = [partial("", trust), partial("z", trust), partial("(y, b, x)", trust)]
-  agreed = build_by_agreement(silent + [answer("acb"), answer("abc"), answer("abc")])
+  agreed = build_by_agreement(silent + [answer("ac|b"), answer("ab|c"), answer("ab|c")])
   expect "{agreed.tree}" == "(z, y, (b, a), x, c)"
 }
 
 const judged_tree = "(((a, b), c), (d, e), (f, g))"
 
 fn judges() -> List<Opinion> {
-  [partial("((a, b, c), (d, e))"), partial("(((a, b), c), d)"), answer("ade", 5), answer("abz")]
+  [partial("((a, b, c), (d, e))"), partial("(((a, b), c), d)"), answer("ad|e", 5), answer("ab|z")]
 }
 
 test "support gives each group's votes, and each item's broken statements" {

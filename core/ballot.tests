@@ -1,9 +1,9 @@
-fn partial(text: Str, trust: Int = 0) -> Opinion { Opinion.tree(Tree.parse(text), "Ann", trust) }
+import /tests/shorthand { answer, partial }
 
 test "a ballot doesn't show who wrote an opinion, or how" {
   expect Ballot.of(partial("(e, (d, a), (c, b))")) == Ballot.of(partial("((a, d), (b, c), e)"))
   expect Ballot.of(partial("(d, c, (b, a))")) == Ballot.of(partial("((a, b), c, d)"))
-  expect Ballot.of(partial("(a, (c, b))")) == Ballot.of(Opinion.answer("b", "c", odd: "a"))
+  expect Ballot.of(partial("(a, (c, b))", author: "Ann")) == Ballot.of(answer("bc|a"))
 }
 
 test "ballots are in one order, with the most trusted first and flat trees last" {

@@ -1,11 +1,8 @@
-// Each item is a letter, and "abc" says that a and b are closer to each other than to c.
-fn tangle_of(items: Str, answers: [Str]) -> Tangle {
-  citations = List.filled_by(answers.size, opinion => {
-    letters = answers[opinion]
-    statement = Statement.of_distinct(letters[..1], letters[1..2], letters[2..])
-    Citation { statement, opinion, author: "" }
-  })
+import /tests/shorthand { cited }
 
+// Each item is a letter. Nothing checks that the answers tangle them.
+fn alleged(items: Str, answers: [Str]) -> Tangle {
+  citations = List.filled_by(answers.size, opinion => cited(answers[opinion], opinion))
   Tangle { items: items.char_list().map(letter => "{letter}"), citations }
 }
 
@@ -14,29 +11,29 @@ fn Tangle.opinions(self) -> List<Opinion> {
 }
 
 test "a tangle is genuine only if its statements were made" {
-  tangle = tangle_of("abcd", ["abc", "bcd", "cda"])
+  tangle = alleged("abcd", ["ab|c", "bc|d", "cd|a"])
   expect tangle.is_genuine(tangle.opinions())
   expect not tangle.is_genuine(tangle.opinions().reversed())
 }
 
 test "a group that can be divided isn't a tangle" {
   tangle = each(
-    tangle_of("a", []),
-    tangle_of("abc", ["abc"]),
-    tangle_of("abc", ["abc", "abc"]),
-    tangle_of("abc", ["abc", "bcd"]),
-    tangle_of("abcd", ["abc", "cda", "cdb"]),
+    alleged("a", []),
+    alleged("abc", ["ab|c"]),
+    alleged("abc", ["ab|c", "ab|c"]),
+    alleged("abc", ["ab|c", "bc|d"]),
+    alleged("abcd", ["ab|c", "cd|a", "cd|b"]),
   )
   expect not tangle.is_genuine(tangle.opinions())
 }
 
 test "a tangle can't list an item twice" {
-  tangle = tangle_of("abca", ["abc", "bca", "abc"])
+  tangle = alleged("abca", ["ab|c", "bc|a", "ab|c"])
   expect not tangle.is_genuine(tangle.opinions())
 }
 
 test "a tangle explains itself" {
-  expect "{tangle_of("abc", ["abc", "bca"])}" == """
+  expect "{alleged("abc", ["ab|c", "bc|a"])}" == """
     no tree can divide a, b, c:
     - opinion 0: a and b are closer to each other than to c
     - opinion 1: b and c are closer to each other than to a

@@ -1,23 +1,7 @@
 import closeness {
-  Citation, Compromise, Opinion, Statement, Tangle, Tree, build, build_by_agreement,
-  build_dropping_conflicts,
+  Compromise, Opinion, Tangle, build, build_by_agreement, build_dropping_conflicts,
 }
-
-fn partial(text: Str, author: Str = "") -> Opinion { Opinion.tree(Tree.parse(text), author) }
-
-// Each item is a letter, as in "ab|c".
-fn answer(text: Str, author: Str = "", trust: Int = 0) -> Opinion {
-  Opinion.answer(text[..1], text[1..2], text[3..], author, trust)
-}
-
-fn cited(text: Str, opinion: Size, author: Str = "") -> Citation {
-  Citation { statement: Statement(text[..1], text[1..2], text[3..]), opinion, author }
-}
-
-fn tangle_of(opinions: [Opinion], leave_out: [Str]) -> Tangle? {
-  _ = build(opinions, leave_out) catch tangle { return tangle }
-  none
-}
+import ./shorthand { answer, cited, partial, tangle_of }
 
 fn both_compromises(opinions: [Opinion], leave_out: [Str]) -> List<Compromise> {
   [build_dropping_conflicts(opinions, leave_out), build_by_agreement(opinions, leave_out)]
@@ -57,15 +41,15 @@ test "a group that's left with one member is just that member" {
 
 fn four_people() -> List<Opinion> {
   [
-    partial("((a, b), c, x)", "Ann"),
-    answer("ax|b", "Bo"),
-    answer("ac|b", "Cy"),
-    answer("ac|b", "Di"),
+    partial("((a, b), c, x)", author: "Ann"),
+    answer("ax|b", author: "Bo"),
+    answer("ac|b", author: "Cy"),
+    answer("ac|b", author: "Di"),
   ]
 }
 
 test "a failure numbers the opinions as they were passed" {
-  tangle = tangle_of(four_people(), ["x"]) else panic("these opinions should conflict")
+  tangle = tangle_of(four_people(), ["x"])
   expect tangle.items.sorted() == ["a", "b", "c"]
   citations = tangle.citations.sorted_by(citation => citation.opinion)
   expect citations.size == 2 and citations[0] == cited("ab|c", 0, "Ann")
