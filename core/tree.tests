@@ -64,6 +64,19 @@ test "a no-break space is ignored where a space is" {
   expect Tree.parse(pasted(each("~", "~ ~;~"))) == pile([])
 }
 
+test "a refusal counts a no-break space as one column" {
+  (text, column, message) = each(
+    (`(~"a", b)`, 3, "use single quotes around a name, not double quotes"),
+    ("(a,~)", 5, "expected a name or a group"),
+  )
+  _ = Tree.parse(pasted(text)) catch scan.ParseError(refusal) {
+    expect refusal.line == 1 and refusal.column == column and refusal.message == message
+    return
+  }
+
+  panic("it should have been refused")
+}
+
 test "a name keeps its double quotes and no-break spaces" {
   (text, first, second) = each(
     (`('"cat"', dog)`, `"cat"`, "dog"),

@@ -1,7 +1,7 @@
 import closeness {
   Compromise, Opinion, Tangle, build, build_by_agreement, build_dropping_conflicts,
 }
-import ./shorthand { answer, cited, partial, tangle_of }
+import ./shorthand { answer, answers, cited, partial, tangle_of }
 
 fn both_compromises(opinions: [Opinion], leave_out: [Str]) -> List<Compromise> {
   [build_dropping_conflicts(opinions, leave_out), build_by_agreement(opinions, leave_out)]
@@ -23,6 +23,13 @@ fn disputing_x() -> List<Opinion> {
 test "leaving out a disputed item ends the conflict" {
   expect_tree(disputing_x(), ["x"], "((a, b), (c, d))")
   expect_tree(disputing_x(), ["x", "z", "x"], "((a, b), (c, d))")
+}
+
+test "a failure's items can be left out" {
+  opinions = answers(["ab|c", "ac|b", "de|f", "ad|g"])
+  stuck = tangle_of(opinions).items
+  expect stuck.sorted() == ["a", "b", "c"]
+  expect_tree(opinions, stuck, "((d, e), f, g)")
 }
 
 test "an empty list leaves nothing out, and nor does a name that's spelled differently" {
@@ -78,6 +85,11 @@ test "a trusted answer that's skipped costs nobody a statement" {
 
 test "a skipped answer has no say in the order of the branches" {
   expect_tree([answer("cx|a"), partial("((a, b), c)")], ["x"], "((a, b), c)")
+}
+
+test "a flat tree has a say in that order, however little it's trusted" {
+  opinions = [answer("wx|a", trust: 9), partial("(z, x, y)", trust: -1), answer("ab|c")]
+  expect_tree(opinions, ["x"], "(z, y, (a, b), c, w)")
 }
 
 test "items that only skipped answers name come last, in byte order" {
