@@ -1,7 +1,10 @@
 // Times the package on made-up opinions about one hidden tree.
 
-import closeness { Opinion, Statement, Tree, build, build_by_agreement, build_dropping_conflicts }
+import closeness { Opinion, Tree, build, build_by_agreement, build_dropping_conflicts }
 import random { Rng }
+import /test/helpers/samples {
+  binary_tree, chain, noisy_answers, noisy_piles, numbered, true_statement,
+}
 
 type Workload =
   | agreeing    // Three copies of one tree.
@@ -17,59 +20,14 @@ type Workload =
   | study       // Fifty people's piles, each with 15% of the items put in any pile.
   | poll        // A hundred answers for each item, of which a tenth are random.
 
-fn group(members: [Tree]) -> Tree {
-  Tree.group(members) catch e { panic("{e}") }
-}
-
-fn binary_tree(size: Size, edit rng: Rng) -> Tree {
-  var parts = List.filled_by(size, item => Tree.leaf("{item}"))
-  while parts.size > 1 {
-    first = parts.swap_remove(rng.below(parts.size))
-    second = parts.swap_remove(rng.below(parts.size))
-    parts.push(group([first, second]))
-  }
-
-  parts[0]
-}
-
-fn chain(size: Size) -> Tree {
-  Tree.parse("(".repeat(size - 1) + "0" + List.filled_by(size - 1, at => ",{at + 1})").join(""))
-}
-
-fn piles(size: Size, misplaced_percent: Int, edit rng: Rng) -> Tree {
-  var sorted = List.filled(size.ceil_div(10), List<Tree>())
-  for item in 0..size {
-    pile = if rng.below(100) < misplaced_percent { rng.below(sorted.size) } else { item / 10 }
-    sorted[pile].push(Tree.leaf("{item}"))
-  }
-
-  group(sorted.map(pile => group(pile)))
+fn piles_of_ten(size: Size, random_percent: Int, edit rng: Rng) -> Tree {
+  noisy_piles(numbered(size), size.ceil_div(10), random_percent, edit rng, item => item / 10)
 }
 
 fn sorted_hand(size: Size, edit rng: Rng) -> Tree {
-  var deck = List.filled_by(size, item => item), sorted = List.filled(5, List<Tree>())
+  var deck = List.filled_by(size, item => item)
   rng.shuffle(edit deck)
-  for item in deck[..10] {
-    pile = if rng.below(10) == 0 { rng.below(5) } else { item % 5 }
-    sorted[pile].push(Tree.leaf("{item}"))
-  }
-
-  group(sorted.map(pile => group(pile)))
-}
-
-fn any_statement(size: Size, edit rng: Rng) -> Statement {
-  loop {
-    return Statement("{rng.below(size)}", "{rng.below(size)}", "{rng.below(size)}") catch _ {
-      continue
-    }
-  }
-}
-
-fn true_statement(tree: Tree, edit rng: Rng) -> Statement {
-  loop {
-    statement = any_statement(tree.items.size, edit rng)
-    if tree.satisfies(statement) { return statement }
-  }
+  noisy_piles(deck[..10].map(item => "{item}"), 5, 10, edit rng, at => deck[at] % 5)
 }
 
 fn with_correction(tree: Tree, edit rng: Rng) -> List<Opinion> {
@@ -78,33 +36,24 @@ fn with_correction(tree: Tree, edit rng: Rng) -> List<Opinion> {
 }
 
 fn answers(size: Size, per_item: Size, random_every: Size, edit rng: Rng) -> List<Opinion> {
-  tree = binary_tree(size, edit rng)
-  List.filled_by(per_item * size, at => {
-    is_random = at % random_every == random_every / 2
-    statement = if is_random {
-      any_statement(size, edit rng)
-    } else {
-      true_statement(tree, edit rng)
-    }
-
-    Opinion { content: :answer(statement) }
-  })
+  hidden = binary_tree(size, edit rng)
+  noisy_answers(hidden, per_item * size, random_every, edit rng)
 }
 
 fn Workload.opinions(self, size: Size) -> List<Opinion> {
   var rng = random.new(1)
   match self {
     :agreeing => List.filled(3, Opinion.tree(binary_tree(size, edit rng)))
-    :chain => [Opinion.tree(chain(size))]
-    :piles => with_correction(piles(size, 0, edit rng), edit rng)
+    :chain => [Opinion.tree(chain(numbered(size)))]
+    :piles => with_correction(piles_of_ten(size, 0, edit rng), edit rng)
     :corrected => with_correction(binary_tree(size, edit rng), edit rng)
-    :deep => with_correction(chain(size), edit rng)
+    :deep => with_correction(chain(numbered(size)), edit rng)
     :unrelated => List.filled_by(2, _ => Opinion.tree(binary_tree(size, edit rng)))
-    :card_sorts => List.filled_by(20, _ => Opinion.tree(piles(size, 5, edit rng)))
+    :card_sorts => List.filled_by(20, _ => Opinion.tree(piles_of_ten(size, 5, edit rng)))
     :survey => List.filled_by(40 * size, _ => Opinion.tree(sorted_hand(size, edit rng)))
     :answers => answers(size, 50, 10 * size, edit rng)
     :noisy => answers(size, 50, 5, edit rng)
-    :study => List.filled_by(50, _ => Opinion.tree(piles(size, 15, edit rng)))
+    :study => List.filled_by(50, _ => Opinion.tree(piles_of_ten(size, 15, edit rng)))
     :poll => answers(size, 100, 10, edit rng)
   }
 }

@@ -1,5 +1,6 @@
 import random
-import ./numbered { division_of, outline_of, random_tree, tree_of }
+import /test/helpers/samples { random_tree }
+import ./numbered { division_of, outline_of, tree_of }
 import ./tree { Tree }
 
 test "a branch goes into a group or beside a branch, and leaves no group of one" {

@@ -1,6 +1,5 @@
 // Helps to test the search on trees whose items are named by their numbers.
 
-import random { Rng }
 import ./constraint { Item, Outline }
 import ./divide { Division }
 import ./tree { Tree }
@@ -16,15 +15,4 @@ pub fn outline_of(tree: Tree) -> Outline {
 
 pub fn tree_of(division: Division) -> Tree {
   Tree.of_shape(division.shape, division.items.map(item => "{item}"))
-}
-
-pub fn random_tree(names: [Text], edit rng: Rng) -> Tree {
-  var parts = copy names
-  while parts.size > 1 {
-    rng.shuffle(edit parts)
-    members = parts.split_off(parts.size - min(2 + rng.below(3), parts.size))
-    parts.push("({members.join(",")})")
-  }
-
-  Tree.parse(parts[0])
 }

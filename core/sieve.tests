@@ -1,5 +1,6 @@
 import random
-import ./numbered { division_of, outline_of, random_tree, tree_of }
+import /test/helpers/samples { random_tree }
+import ./numbered { division_of, outline_of, tree_of }
 
 test "following a guide keeps all that it satisfies, and drops just what's broken" (seed: u64) {
   var rng = random.new(seed), sieve = Sieve.new()

@@ -1,35 +1,11 @@
 // Checks that studies which are large, but not hard, take seconds at most.
 
 import closeness {
-  Compromise, Opinion, Statement, Tree, build, build_by_agreement, build_dropping_conflicts,
-  support, trim,
+  Compromise, Opinion, Tree, build, build_by_agreement, build_dropping_conflicts, support, trim,
 }
-import random { Rng }
-import unix { Process }
-
-const time_limit = 10s
-
-// Unlike the clock, this leaves out the time that other programs take.
-fn cpu_time() -> Duration {
-  :ok(user, _, _) = Process.resource_usage() else panic("a process can read its own usage")
-  Duration.from_ms(user / 1000)
-}
-
-fn timed<T: Owned, E>(call: fn() -> T fails E) -> (T, Duration) {
-  start = cpu_time()
-  outcome = call()
-  (outcome, cpu_time() - start)
-}
-
-fn quickly<T: Owned, E>(job: Str, call: fn() -> T fails E, limit: Duration = time_limit) -> T {
-  (outcome, time) = timed(call)
-  if time > limit {
-    Log.line("{job} took {time}, with a limit of {limit}")
-    panic("a call was too slow")
-  }
-
-  outcome
-}
+import random
+import ./helpers/samples { binary_tree, chain, flat_tree, numbered, poll }
+import ./helpers/timer { quickly, timed }
 
 fn count_cited(opinions: [Opinion]) -> Size {
   _ = build(opinions) catch tangle { return tangle.citations.size }
@@ -44,30 +20,6 @@ fn check_long_conflict(size: Size) {
   if cited != size { panic("a failure cited {cited} of {size} answers") }
 }
 
-fn hidden_tree(item_count: Size, edit rng: Rng) -> Tree {
-  var parts = List.filled_by(item_count, item => Tree.leaf("{item}"))
-  while parts.size > 1 {
-    rng.shuffle(edit parts)
-    pair = parts.split_off(parts.size - 2)
-    parts.push(Tree.group(pair))
-  }
-
-  parts[0]
-}
-
-// They're about one hidden tree, but a tenth of them are random.
-fn noisy_answers(count: Size, item_count: Size) -> List<Opinion> {
-  var rng = random.new(u64(count))
-  hidden = hidden_tree(item_count, edit rng)
-  List.filled_by(count, at => {
-    loop {
-      names = List.filled_by(3, _ => "{rng.below(item_count)}")
-      said = Statement(names[0], names[1], names[2]) catch _ { continue }
-      if at % 10 == 5 or hidden.satisfies(said) { return Opinion { content: :answer(said) } }
-    }
-  })
-}
-
 fn as_tree(opinion: Opinion) -> Opinion {
   :answer(said) = opinion.content else return opinion
   Opinion.tree(Tree.parse("(({said.first}, {said.second}), {said.odd})"), trust: opinion.trust)
@@ -80,7 +32,7 @@ fn is_same(one: Compromise, other: Compromise) -> Bool {
 }
 
 fn check_answers_as_trees(count: Size) {
-  answers = noisy_answers(count, 200)
+  answers = poll(count)
   trees = answers.map(answer => as_tree(answer))
   found = quickly("dropping among {count} trees", () => build_dropping_conflicts(trees))
   if not is_same(found, build_dropping_conflicts(answers)) { panic("trees lost other statements") }
@@ -91,7 +43,7 @@ type Mix = nothing | tree_first | tree_last | many_trusts | new_items
 
 fn Mix.opinions(self, answers: [Opinion]) -> List<Opinion> {
   var rng = random.new(1)
-  larger = List.filled(1, Opinion.tree(hidden_tree(12, edit rng)))
+  larger = List.filled(1, Opinion.tree(binary_tree(12, edit rng)))
   match self {
     :nothing => answers
     :tree_first => larger + answers
@@ -119,7 +71,7 @@ fn Way.build(self, opinions: [Opinion]) -> Compromise {
 
 // A limit is several times what's needed.
 fn check_trees_cost_as_answers(way: Way, mix: Mix, count: Size) {
-  answers = mix.opinions(noisy_answers(count, 200))
+  answers = mix.opinions(poll(count))
   (_, time) = timed(() => way.build(answers))
   for share in [50, 100] {
     trees = List.filled_by(answers.size, at => if at % 100 < share {
@@ -132,8 +84,6 @@ fn check_trees_cost_as_answers(way: Way, mix: Mix, count: Size) {
     _ = quickly(job, () => way.build(trees), limit: time * 10 + 1s)
   }
 }
-
-fn flat_tree(names: [Text]) -> Tree { Tree.group(names.map(name => Tree.leaf(name))) }
 
 fn check_unplaced_items(size: Size) {
   flat = flat_tree(["a", "b", "c"] + List.filled_by(size - 3, at => "x{at}"))
@@ -173,11 +123,10 @@ fn check_flat_trees_add_little(study: [Opinion], flat_size: Size, flat_count: Si
 
 // Each group of a chain has one more item than the last, and only that item's pairs are its own.
 fn check_flat_votes_on_chain(size: Size) {
-  chain =
-    Tree.parse("(".repeat(size - 1) + "0" + List.filled_by(size - 1, at => ",{at + 1})").join(""))
-  opinions = [Opinion.tree(flat_tree(chain.items))]
+  deepest = chain(numbered(size))
+  opinions = [Opinion.tree(flat_tree(deepest.items))]
   is_right = quickly("support of a chain", () => {
-    support(chain, opinions).groups.all(group => group.votes == group.items.size - 1)
+    support(deepest, opinions).groups.all(group => group.votes == group.items.size - 1)
   })
 
   if not is_right { panic("a flat tree cast the wrong votes") }
@@ -186,8 +135,8 @@ fn check_flat_votes_on_chain(size: Size) {
 fn main() {
   for size in [20_000, 100_000] {
     var rng = random.new(1)
-    trees = List.filled_by(500, _ => Opinion.tree(hidden_tree(8, edit rng)))
-    for study in [noisy_answers(20_000, 200), trees] {
+    trees = List.filled_by(500, _ => Opinion.tree(binary_tree(8, edit rng)))
+    for study in [poll(20_000), trees] {
       check_flat_trees_add_little(study, size, 1)
       check_flat_trees_add_little(study, 4, size / 4)
     }

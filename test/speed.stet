@@ -2,7 +2,8 @@
 // answer falls. The yardstick is `build` on a chain of as many items, which is quadratic.
 
 import closeness { Opinion, Statement, Tree, build, build_dropping_conflicts }
-import unix { Process }
+import ./helpers/samples { chain, numbered }
+import ./helpers/timer { timed }
 
 const item_count = 2000
 
@@ -55,17 +56,10 @@ fn correction(tree: Tree, items: [Int; 3]) -> Opinion? {
   none
 }
 
-// Unlike the clock, this leaves out the time that other programs take.
-fn cpu_microseconds() -> Int {
-  :ok(user, _, _) = Process.resource_usage() else panic("a process can read its own usage")
-  user
-}
-
 fn main() {
-  chain = Tree.parse(Form.left_chain.text(0, item_count))
-  var start = cpu_microseconds()
-  for _ in 0..10 { _ = build([Opinion.tree(copy chain)]) }
-  yardstick = (cpu_microseconds() - start) / 10
+  deepest = chain(numbered(item_count))
+  (_, ten_builds) = timed(() => for _ in 0..10 { _ = build([Opinion.tree(copy deepest)]) })
+  yardstick = ten_builds.micros() / 10
 
   (middle, last) = (item_count / 2, item_count - 1)
   places = [
@@ -78,9 +72,8 @@ fn main() {
     tree = Tree.parse(form.text(0, item_count))
     for items in places {
       answer = correction(tree, items) else continue
-      start = cpu_microseconds()
-      _ = build_dropping_conflicts([Opinion.tree(copy tree), answer])
-      times_slower = (cpu_microseconds() - start) / yardstick
+      (_, time) = timed(() => build_dropping_conflicts([Opinion.tree(copy tree), answer]))
+      times_slower = time.micros() / yardstick
       if times_slower > form.limit {
         panic("correcting {items} in {form.name} took {times_slower} times the yardstick")
       }

@@ -2,7 +2,8 @@
 
 import closeness { Branch, Opinion, Statement, Tangle, Tree, build, build_by_agreement }
 import random { Rng }
-import ./made_up { random_opinions, random_tree, statements_of }
+import /test/helpers/samples { random_tree }
+import ./made_up { random_opinions, statements_of }
 import ./model { Fact, Groups, bits_of, fact_of, groups_of }
 import ./study { Study }
 

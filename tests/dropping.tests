@@ -1,6 +1,7 @@
 import closeness { Opinion, Statement, Tangle, Tree, build, build_dropping_conflicts }
 import random
-import ./made_up { random_tree, statements_of }
+import /test/helpers/samples { random_tree }
+import ./made_up { statements_of }
 import ./model { Fact, World, fact_of, groups_of, trees_satisfying }
 
 fn check_dropping(world: World) {

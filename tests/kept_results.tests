@@ -6,7 +6,8 @@ import closeness {
 import codec
 import random { Rng }
 import sha256
-import ./made_up { random_opinions, random_tree }
+import /test/helpers/samples { random_tree }
+import ./made_up { random_opinions }
 import ./shorthand { answer, answers, cited, copies_of, partial, tangle_of }
 
 test "a tie between two answers falls by the items' names, in either order" {

@@ -1,18 +1,8 @@
-// Makes up trees and opinions at random.
+// Makes up opinions at random.
 
-import closeness { Opinion, Statement, Tree }
+import closeness { Opinion, Statement }
 import random { Rng }
-
-pub fn random_tree(names: [Text], edit rng: Rng) -> Tree {
-  var parts = names.map(name => Tree.leaf(name))
-  while parts.size > 1 {
-    rng.shuffle(edit parts)
-    members = parts.split_off(parts.size - min(2 + rng.below(3), parts.size))
-    parts.push(Tree.group(members))
-  }
-
-  parts[0]
-}
+import /test/helpers/samples { random_tree }
 
 // Answers and trees of any size, with up to three trusts. Some are repeated.
 pub fn random_opinions(item_count: Size, edit rng: Rng) -> List<Opinion> {

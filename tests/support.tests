@@ -2,7 +2,8 @@
 
 import closeness { Branch, Opinion, Statement, Tree, support, trim }
 import random
-import ./made_up { random_opinions, random_tree, statements_of }
+import /test/helpers/samples { random_tree }
+import ./made_up { random_opinions, statements_of }
 
 fn own_statements(group: Branch, parent: Branch) -> List<Statement> {
   var own = List<Statement>(), earlier = List<Text>()
