@@ -181,9 +181,9 @@ These times are from bench/main.stet, on one core of a machine whose speed varie
 | 20 people's piles, with 5% misplaced | 1,000 | 1 ms | 139 s |
 | 2,000 people's piles of ten items in all, with 10% misplaced | 50 | 3 ms | 9.4 s |
 
-Some other deep trees take about five times as long to correct. test/speed.stet limits that for seven forms of tree.
+Some other deep trees take about five times as long to correct. test/correction_speed.stet limits that for seven forms of tree.
 
-A tree of three items costs up to about three times what its answer does. The exception is when thousands of them bring in new items in between disputed ones, and a larger tree ranks below them: 20,000 can then take over ten seconds. test/quick.stet limits the usual cases, and the times for long conflicts and flat trees.
+A tree of three items costs up to about three times what its answer does. The exception is when thousands of them bring in new items in between disputed ones, and a larger tree ranks below them: 20,000 can then take over ten seconds. test/small_tree_speed.stet limits the usual cases.
 
 Agreement weighs moves in rounds, typically five to twenty. For a partial tree, a round takes time in proportion to the square of its size times the depth of the result, so a disputed tree that's very deep takes cubic time. Without conflicts there are no rounds, and three copies of a tree of 1,000,000 items take 9 s. Support and trimming take time in proportion to the square of each opinion's size, unless it's a flat tree. These times are from the same program, with `agreement` as its last argument.
 
