@@ -12,6 +12,7 @@ import ./core/constraint { Problem }
 import ./core/divide { Group, divide }
 import ./core/dropped as dropped_module { dropped_of }
 import ./core/fairness { is_fair }
+import ./core/knot { Knot }
 import ./core/opinion as opinion_module { Peers, has_each_other_item_once, is_flat, is_forced_out }
 import ./core/reading { Reading, forces_out_no_more, set_of }
 import ./core/sieve { Selection, sift }
@@ -74,7 +75,7 @@ pub fn build(opinions: [Opinion], leave_out: [Str] = []) -> Tree fails Tangle {
   remaining = reading.opinions()
   problem = Problem.in_order(remaining, reading.heard)
   division = divide(Group.of(problem.names.size, problem.constraints)) catch stuck {
-    fail checked_tangle(stuck.knot().tightened(), problem.names, remaining)
+    fail checked_tangle(Knot.within(stuck).tightened(), problem.names, remaining)
   }
 
   tree = checked_tree(division, problem.names, remaining)

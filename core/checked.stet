@@ -1,6 +1,7 @@
 // Turns what the search found into what users get, and checks it against their opinions.
 
-import ./divide { Division, Knot }
+import ./divide { Division }
+import ./knot { Knot }
 import ./opinion { Opinion, has_each_item_once, has_right_items }
 import ./tangle { Tangle }
 import ./tree { Tree }
@@ -19,8 +20,8 @@ pub fn checked_tangle(knot: Knot, names: [Text], opinions: [Opinion]) -> Tangle 
   claim every citation in result.citations { citation.is_from(opinions) }
 
   tangle = Tangle {
-    items: knot.items.map(item => names[item]),
-    citations: knot.ties.map(tie => tie.citation(names, opinions[tie.opinion].author)),
+    items: knot.items().map(item => names[item]),
+    citations: knot.steps.map(step => step.tie.citation(names, opinions[step.tie.opinion].author)),
   }
 
   if not tangle.is_genuine(opinions) { panic("the search gave up without a reason") }

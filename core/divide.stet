@@ -172,87 +172,3 @@ fn Group.distribute(take self, part_of: [u32], part_count: Size) -> List<Part> {
 
   parts
 }
-
-// Part of a stuck group that's stuck too. Each tie joins the next item to an earlier one.
-pub data Knot { items: List<Item>, ties: List<Triple> }
-
-// One bad answer can leave a whole collection stuck. This starts from the tie that closed the
-// group, and only takes in what's needed to reach the odd ones.
-pub fn Stuck.knot(self) -> Knot {
-  closing = @ties[@ties.size - 1]
-  var way_back = @ways_back_to(closing.first)
-  var knot = Knot { items: [closing.first], ties: [] }, wanted: List<Item> = [closing.second]
-  while wanted.last() is some(item) {
-    tie = way_back.get(item) else {
-      _ = wanted.pop()
-      continue
-    }
-
-    if way_back.has(tie.partner_of(item)) {
-      wanted.push(tie.partner_of(item))
-    } else {
-      knot.items.push(item)
-      knot.ties.push(tie)
-      wanted.push(tie.odd)
-      _ = way_back.swap_remove(item)
-    }
-  }
-
-  knot
-}
-
-// Returns a part of the knot that's stuck, but wouldn't be without any one of its ties.
-//
-// A tie needs those on the way to its odd one, and `knot` took them in depth first. So as in
-// Tarjan's search, the first run of ties that needs no other tie is one where all need each other.
-pub fn Knot.tightened(self) -> Knot {
-  var places = Map<Item, Size>(), waiting = List<Run>()
-  for at, item in @items { places[item] = at }
-  for at, tie in @ties {
-    named = [tie.first, tie.second, tie.odd].map(item => places[item]).sorted()
-    var run = Run { start: at, earliest: (named[0], named[1]), awaited: named[2] }
-    while run.awaited <= at + 1 {
-      // It's stuck by itself if it names just one item that it didn't bring in.
-      if run.earliest.1 > run.start {
-        items = [@items[run.earliest.0]] + @items[run.start + 1..=at + 1]
-        return Knot { items, ties: @ties[run.start..=at] }
-      }
-
-      run = (waiting.pop() else panic("only one item comes before the first tie")).joined(run)
-    }
-
-    waiting.push(run)
-  }
-
-  panic("a knot has all of its odd ones")
-}
-
-// The ties that a knot has taken in since `start`. The rest are places among its items: the first
-// two that those ties name, and one that has to be taken in before the run can end.
-data Run { start: Size, earliest: (Size, Size), awaited: Size }
-
-fn Run.joined(self, next: Run) -> Run {
-  var named = [@earliest.0, @earliest.1, next.earliest.0, next.earliest.1].sorted()
-  named.dedup()
-  Run { ..self, earliest: (named[0], named[1]) }
-}
-
-// Returns, for each other item, the first tie on the path from it to `root`.
-fn Stuck.ways_back_to(self, root: Item) -> Map<Item, Triple> {
-  var ties_of = Map<Item, List<Triple>>()
-  for tie in @ties {
-    for item in [tie.first, tie.second] { ties_of.get_or_insert(item, []).push(tie) }
-  }
-
-  var way_back = Map<Item, Triple>(), reached: List<Item> = [root]
-  while reached.pop() is some(item) {
-    for tie in ties_of[item] {
-      partner = tie.partner_of(item)
-      if partner == root or way_back.has(partner) { continue }
-      way_back[partner] = tie
-      reached.push(partner)
-    }
-  }
-
-  way_back
-}

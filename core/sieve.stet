@@ -13,6 +13,7 @@ import ./ancestry { Ancestry }
 import ./constraint { Constraint, Item, Outline, Triple }
 import ./divide { Division, Group, Stuck, divide }
 import ./guide { Guide }
+import ./knot { Knot }
 import ./ledger { Ledger, Reason }
 import ./shape { Shape }
 
@@ -297,7 +298,8 @@ fn Sieve.keep_undisputed(edit self, outline: Outline) -> Set<Item> {
   var disputed = Set<Item>()
   while @try_to_keep_without(outline, disputed) is some(stuck) {
     // What was kept before has no conflict, so some of the ties are always this tree's.
-    for tie in stuck.knot().ties {
+    for step in Knot.within(stuck).steps {
+      tie = step.tie
       if tie.opinion == outline.opinion { disputed.extend([tie.first, tie.second, tie.odd]) }
     }
   }
