@@ -234,7 +234,8 @@ pub fn build_by_agreement(opinions: [Opinion], leave_out: [Str] = []) -> Comprom
   flat = reading.heard.filter(index => is_flat(remaining[index]))
   ranking = ranking_of(opinions, reading.heard.filter(index => not is_flat(remaining[index])))
   problem = Problem.in_order(remaining, ranking + flat)
-  ranked = ranking.map(index => problem.constraints[index].compact())
+  var ranked = ranking.map(index => problem.constraints[index])
+  for edit constraint in ranked { constraint.treat_as_answer() }
   selection = sift_toward(agreed, ranked, problem.names, opinions)
   compromise = checked_compromise(selection, problem, remaining, :earlier_or_later)
   proof forces_out_no_more(remaining, opinions, leave_out, compromise.tree, :earlier_or_later)
@@ -333,7 +334,7 @@ fn checked_compromise(
   }
 
   dropped = dropped_of(account.into_dropped(), problem.names, opinions)
-  if not is_exact(dropped, tree, opinions, problem, disputed_by_opinion) {
+  if not is_exact(dropped, tree, opinions, division.items, disputed_by_opinion) {
     panic("the search misreported what it dropped")
   }
 

@@ -1,19 +1,20 @@
 // Checks that the statements which the search dropped are exactly those that its tree breaks.
 
-import ./constraint { Item, Problem, Triple }
+import ./constraint { Item, Triple }
 import ./dropped { Dropped, tally }
 import ./losses { Overlay, Trio }
 import ./opinion { Opinion }
 import ./statement { Statement }
 import ./tree { Tree }
 
-// Nothing is taken on trust. The problem and the disputed items only say where to look. A tree that
-// has no list of those, such as one of three items, is disputed in full.
+// `numbers` has the search's number for each of the tree's items. Nothing is taken on trust, so
+// those and the disputed items only say where to look. A tree that has no list of disputed items,
+// such as one of three items, is disputed in full.
 pub fn is_exact(
   dropped: Dropped,
   tree: Tree,
   opinions: [Opinion],
-  problem: Problem,
+  numbers: [Item],
   disputed_by_opinion: Map<Size, List<Item>>,
 ) -> Bool {
   claim if result {
@@ -37,8 +38,8 @@ pub fn is_exact(
     match opinion.content {
       :answer(answer) => if not report.is_exact_for_answer(answer, tree) { return false }
       :tree(partial) => {
-        :outline(outline) = problem.constraints[at] else return false
-        items = outline.leaves.map(leaf => leaf.item)
+        places = tree.places_of(partial) else return false
+        items = places.map(place => numbers[place])
         disputed = disputed_by_opinion.get(at) else items
         if not report.is_exact_for_tree(partial, tree, items, disputed) { return false }
       }

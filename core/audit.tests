@@ -1,3 +1,4 @@
+import ./constraint { Problem }
 import ./dropped { dropped_of }
 
 type Name = a | b | c | d
@@ -7,12 +8,14 @@ fn lost(first: Name, second: Name, odd: Name, opinion: u32 = 0) -> Triple {
   Triple { first: Item(Int(first)), second: Item(Int(second)), odd: Item(Int(odd)), opinion }
 }
 
-fn passes(tree: Str, triples: List<Triple>, disputed: List<Name>) -> Bool {
+fn passes(text: Str, triples: List<Triple>, disputed: List<Name>) -> Bool {
   opinions = [Opinion.tree(Tree.parse("((a, b), (c, d))")), Opinion.answer("a", "c", odd: "d")]
   problem = Problem.of(opinions)
   disputed_by_opinion = Map.of_pairs([(Size(0), disputed.map(name => Item(Int(name))))])
   dropped = dropped_of(triples, problem.names, opinions)
-  is_exact(dropped, Tree.parse(tree), opinions, problem, disputed_by_opinion)
+  tree = Tree.parse(text)
+  numbers = tree.items.map(item => Item(problem.names.find(item) else panic("it's mentioned")))
+  is_exact(dropped, tree, opinions, numbers, disputed_by_opinion)
 }
 
 test "a true report passes" {

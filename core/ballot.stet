@@ -2,7 +2,7 @@
 // were written.
 
 import ./constraint { Constraint, Item, Leaf, Outline, Problem, Triple }
-import ./divide { Division }
+import ./divide { arranged_outline }
 import ./opinion { Opinion, is_flat }
 import ./statement { Statement }
 import ./tree { Tree }
@@ -73,12 +73,18 @@ fn Ballot.of_answer(answer: Statement, trust: Int) -> Ballot {
 
 // Branches are put in the order of their least names.
 fn Ballot.of_tree(tree: Tree, trust: Int) -> Ballot {
-  if tree.items.size == 3 and tree.statements() is [only] { return Ballot.of_answer(only, trust) }
   leaves = List.filled_by(tree.items.size, at => Item(at))
-  by_name = leaves.sorted_by(at => tree.items[at][..])
-  Division { shape, items, .. } = Division { shape: tree.shape, items: leaves }.arranged(by_name)
-  heights = Outline.of(shape, items, opinion: 0).leaves.map(leaf => leaf.height)
-  Ballot { trust, names: items.map(at => tree.items[at]), heights }
+  match Constraint.of_tree(Outline.of(tree.shape, leaves, opinion: 0)) {
+    :triple(only) | :small_tree(only, _) => Ballot.of_answer(only.statement(tree.items), trust)
+    :outline(written) => {
+      sorted = arranged_outline(written, leaves.sorted_by(at => tree.items[at][..])).leaves
+      Ballot {
+        trust,
+        names: sorted.map(leaf => tree.items[leaf.item]),
+        heights: sorted.map(leaf => leaf.height),
+      }
+    }
+  }
 }
 
 // Numbers the items as they're first met.
@@ -92,7 +98,7 @@ pub fn problem_of(ballots: [Ballot]) -> Problem {
     } else {
       leaves =
         List.filled_by(items.size, at => Leaf { item: items[at], height: ballot.heights[at] })
-      constraints.push(:outline(Outline { leaves, opinion }))
+      constraints.push(Constraint.of_tree(Outline { leaves, opinion }))
     }
   }
 

@@ -17,18 +17,53 @@ pub data Outline { leaves: List<Leaf>, opinion: u32 }
 // leaves meet at the greatest height between them.
 pub data Leaf { item: Item, height: u32 }
 
-pub type Constraint = triple(Triple) | outline(Outline)
+// Make a tree's constraint with `of_tree`, so that its form can be told from what it says.
+pub type Constraint =
+  // An answer, or a statement that's been taken out of a tree.
+  | triple(Triple)
+  // A tree of three items that isn't flat, as the one statement that it makes. That's many times
+  // quicker to copy and to search with than its outline.
+  | small_tree(Triple, WrittenFirst)
+  // Any other tree.
+  | outline(Outline)
 
+// This has a say in how items are numbered, and in the order of a result's branches.
+pub type WrittenFirst = pair | odd
+
+pub fn Constraint.of_tree(take outline: Outline) -> Constraint {
+  if outline.leaves.size != 3 or outline.is_flat() { return :outline(outline) }
+  if outline.leaves[1].height < outline.leaves[2].height {
+    :small_tree(outline.triple(0, 1, 2), :pair)
+  } else {
+    :small_tree(outline.triple(1, 2, 0), :odd)
+  }
+}
+
+// Makes a small tree into the answer that says the same, for where the difference has no say.
+pub fn Constraint.treat_as_answer(edit self) {
+  if self is :small_tree(triple, _) { self = :triple(triple) }
+}
+
+// Visits the items in the order that they were written.
 pub fn Constraint.each_item(self, visit: fn(Item)) {
   match self {
-    :triple(triple) => for item in [triple.first, triple.second, triple.odd] { visit(item) }
+    :triple(triple) | :small_tree(triple, :pair) => for item in [
+      triple.first,
+      triple.second,
+      triple.odd,
+    ] {
+      visit(item)
+    }
+    :small_tree(triple, :odd) => for item in [triple.odd, triple.first, triple.second] {
+      visit(item)
+    }
     :outline(outline) => for leaf in outline.leaves { visit(leaf.item) }
   }
 }
 
 pub fn Constraint.opinion(self) -> Size {
   match self {
-    :triple(triple) => triple.opinion
+    :triple(triple) | :small_tree(triple, _) => triple.opinion
     :outline(outline) => outline.opinion
   }
 }
@@ -37,13 +72,13 @@ pub fn Constraint.opinion(self) -> Size {
 pub fn Constraint.as_outline(self) -> Outline {
   match self {
     :outline(outline) => outline
-    :triple(Triple { first, second, odd, opinion }) => Outline {
+    :triple(triple) | :small_tree(triple, _) => Outline {
       leaves: [
-        Leaf { item: first, height: 0 },
-        Leaf { item: second, height: 1 },
-        Leaf { item: odd, height: 2 },
+        Leaf { item: triple.first, height: 0 },
+        Leaf { item: triple.second, height: 1 },
+        Leaf { item: triple.odd, height: 2 },
       ],
-      opinion,
+      opinion: triple.opinion,
     }
   }
 }
@@ -51,21 +86,6 @@ pub fn Constraint.as_outline(self) -> Outline {
 // Whether it has no group but its root, and so makes no statement.
 pub fn Outline.is_flat(self) -> Bool {
   @leaves.size < 3 or @leaves[2..].all(leaf => leaf.height == @leaves[1].height)
-}
-
-// A tree of three items makes one statement, unless it's flat.
-pub fn Outline.only_triple(self) -> Triple? {
-  if @leaves.size != 3 or @is_flat() { return none }
-  if @leaves[1].height < @leaves[2].height { @triple(0, 1, 2) } else { @triple(1, 2, 0) }
-}
-
-// Returns such a tree as its statement, which is many times quicker to copy and to search with.
-pub fn Constraint.compact(self) -> Constraint {
-  if self is :outline(outline) and outline.only_triple() is some(triple) {
-    :triple(triple)
-  } else {
-    self
-  }
 }
 
 // Each opinion has one constraint, at its own index.
@@ -85,7 +105,7 @@ pub fn Problem.in_order(opinions: [Opinion], order: [Int]) -> Problem {
     opinion = opinions[index]
     items = opinion.items().map(name => numbers.get_or_insert(name, Item(numbers.size)))
     constraints[index] = match opinion.content {
-      :tree(tree) => :outline(Outline.of(tree.shape, items, u32(index)))
+      :tree(tree) => Constraint.of_tree(Outline.of(tree.shape, items, u32(index)))
       :answer(_) =>
         :triple(Triple { first: items[0], second: items[1], odd: items[2], opinion: u32(index) })
     }
@@ -121,12 +141,15 @@ pub spec fn Triple.states(self, statement: Statement, names: [Text]) -> Bool {
     and statement.says(first, second, odd)
 }
 
+pub fn Triple.statement(self, names: [Text]) -> Statement {
+  Statement.of_distinct(names[@first], names[@second], names[@odd])
+}
+
 pub fn Triple.citation(self, names: [Text], author: Str) -> Citation {
   claim result.opinion == @opinion and result.author == author
   claim every statement: Statement { @states(statement, names) == (statement == result.statement) }
 
-  statement = Statement.of_distinct(names[@first], names[@second], names[@odd])
-  Citation { statement, opinion: @opinion, author }
+  Citation { statement: @statement(names), opinion: @opinion, author }
 }
 
 // A node comes after its descendants, so its index serves as its height.
@@ -212,6 +235,10 @@ pub fn Outline.restricted(self, keeps: fn(Item) -> Bool) -> Outline {
   }
 
   Outline { leaves, opinion: @opinion }
+}
+
+pub fn Outline.without(self, items: Set<Item>) -> Constraint {
+  Constraint.of_tree(@restricted(item => not items.has(item)))
 }
 
 // Starts from the tree without some of its items, and visits it as each of those is put back.

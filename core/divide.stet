@@ -11,7 +11,7 @@ import ./shape { Shape }
 // their first items.
 pub data Group {
   items: List<Item> = [],
-  // The partial trees, with those of three items as triples. Their ties are taken first, in order.
+  // The partial trees. Their ties are taken first, in order.
   trees: List<Constraint> = [],
   triples: List<Triple> = [],
 }
@@ -37,7 +37,7 @@ pub fn Group.of(item_count: Size, constraints: [Constraint]) -> Group {
 fn Group.add(edit self, constraint: Constraint) {
   match constraint {
     :triple(triple) => @triples.push(triple)
-    :outline(_) => @trees.push(constraint.compact())
+    :small_tree(_, _) | :outline(_) => @trees.push(constraint)
   }
 }
 
@@ -81,7 +81,19 @@ pub fn divide(take whole: Group, with_links: Bool = false) -> Division fails Stu
 // order. It lists every item, and any that are new go at the top. The links may be lost.
 pub fn Division.arranged(self, order: [Item]) -> Division {
   if order.size == @items.size and order.is_sorted() { return self }
-  group = Group { items: order, trees: [:outline(Outline.of(@shape, @items, opinion: 0))] }
+  divide_alone(Outline.of(@shape, @items, opinion: 0), order)
+}
+
+// The same, for an outline whose items rise from left to right.
+pub fn arranged_outline(take outline: Outline, order: [Item]) -> Outline {
+  if order.size == outline.leaves.size and order.is_sorted() { return outline }
+  opinion = outline.opinion
+  division = divide_alone(outline, order)
+  Outline.of(division.shape, division.items, opinion)
+}
+
+fn divide_alone(take outline: Outline, order: [Item]) -> Division {
+  group = Group { items: order, trees: [Constraint.of_tree(outline)] }
   divide(group) catch _ { panic("one tree has no conflict") }
 }
 
@@ -128,7 +140,7 @@ fn Group.each_tie(self, visit: fn(Triple)) {
   for tree in @trees {
     match tree {
       :outline(outline) => outline.each_tie(visit)
-      :triple(triple) => visit(triple)
+      :triple(triple) | :small_tree(triple, _) => visit(triple)
     }
   }
 
@@ -147,9 +159,9 @@ fn Group.distribute(take self, part_of: [u32], part_count: Size) -> List<Part> {
   var latest_tree = List.filled(part_count, -1)
   for index, tree in @trees {
     match tree {
-      :triple(triple) => {
+      :triple(triple) | :small_tree(triple, _) => {
         part = part_of[triple.first]
-        if part_of[triple.odd] == part { parts[part].group.trees.push(:triple(triple)) }
+        if part_of[triple.odd] == part { parts[part].group.trees.push(tree) }
       }
       :outline(outline) => if outline.leaves.size >= 3 {
         // The branches that land in the same part stay one tree.

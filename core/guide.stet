@@ -45,7 +45,7 @@ fn Guide.broken_with_odd(self, outline: Outline, item: Item) -> Triple? {
 // Returns a few constraints that imply all that the guide satisfies of a tree. With one odd item,
 // those statements divide the others into sets, and each item only needs one tie to its set.
 pub fn Guide.satisfied_of(self, outline: Outline, disputed: Set<Item>) -> List<Constraint> {
-  var satisfied: List<Constraint> = [:outline(outline.restricted(item => not disputed.has(item)))]
+  var satisfied: List<Constraint> = [outline.without(disputed)]
   last_item = outline.leaves.map(leaf => leaf.item).max() else return satisfied
   var as_odd = List<Item?>.filled(Size(last_item) + 1, none), as_second = copy as_odd
   outline.put_back(disputed, (present, next) => {

@@ -5,8 +5,8 @@
 // Which statements a tree loses depends on the sieve's exact state when that tree is offered. So a
 // less trusted constraint must leave no trace there: not in the items' numbers, in how many items
 // there are, or in where an accepted batch ends. That state also differs between an answer and a
-// tree of three items. So while a larger tree is still to come, such a tree is batched and kept as
-// a tree, and only shares an answer's shortcuts.
+// small tree. An answer is passed over if it's implied or plainly impossible, but a small tree
+// always goes in a batch, and is kept or refuses the batch.
 
 import graph { UnionFind }
 import ./ancestry { Ancestry }
@@ -27,11 +27,9 @@ pub data Selection {
 pub fn sift(take ranked: List<Constraint>) -> Selection {
   // After the last tree that could lose either of two statements, the sieve's state has no say.
   for edit constraint in reverse ranked {
-    if constraint is :outline(outline) and outline.leaves.size > 3 and not outline.is_flat() {
-      break
-    }
+    if constraint is :outline(outline) and not outline.is_flat() { break }
 
-    constraint = constraint.compact()
+    constraint.treat_as_answer()
   }
 
   var sieve = Sieve.new()
@@ -82,7 +80,9 @@ pub fn Sieve.keep_satisfied(edit self, guide: Guide, constraints: [Constraint]) 
   var satisfied = List<Constraint>()
   for constraint in constraints {
     match constraint {
-      :triple(triple) => if guide.satisfies(triple) { satisfied.push(constraint) }
+      :triple(triple) | :small_tree(triple, _) => if guide.satisfies(triple) {
+        satisfied.push(constraint)
+      }
       :outline(outline) => {
         disputed = guide.disputed_in(outline)
         satisfied.append(guide.satisfied_of(outline, disputed))
@@ -98,7 +98,9 @@ pub fn Sieve.keep_satisfied(edit self, guide: Guide, constraints: [Constraint]) 
 pub fn Sieve.offer_broken(edit self, guide: Guide, constraints: [Constraint]) {
   for constraint in constraints {
     match constraint {
-      :triple(triple) => if not guide.satisfies(triple) { @offer_all([constraint], 1) }
+      :triple(triple) | :small_tree(triple, _) => if not guide.satisfies(triple) {
+        @offer_all([constraint], 1)
+      }
       :outline(outline) => @offer_in_pieces(outline, triple => guide.satisfies(triple))
     }
   }
@@ -115,44 +117,47 @@ pub fn Sieve.offer_all(edit self, constraints: [Constraint], first_batch_size: S
     }
 
     batch = constraints[at..].first_items(batch_size)
-    refusal = @offer_batch(batch) else {
+    if @try_to_keep(batch) is some(refusal) {
+      if batch is [culprit] {
+        @give_way(culprit, refusal)
+        at += 1
+      }
+
+      // This is a power of two, so that it doesn't depend on how many constraints are left.
+      batch_size = 1 << ((batch.size - 1) / 2).bit_width()
+    } else {
       at += batch.size
       batch_size = batch.size * 2
-      continue
-    }
-
-    // This is a power of two, so that it doesn't depend on how many constraints are left.
-    batch_size = 1 << ((batch.size - 1) / 2).bit_width()
-    if batch.size > 1 { continue }
-    at += 1
-    match batch[0].compact() {
-      :outline(outline) => {
-        @disputed_by_opinion[outline.opinion] = @keep_undisputed(outline)
-        @offer_in_pieces(outline, _ => false)
-      }
-      :triple(triple) => match refusal {
-        :impossible(reason) => @ledger.give_up(triple, reason)
-        :stuck(stuck) => {
-          @ledger.learn(stuck, triple)
-          @ledger.give_up(triple, :split)
-        }
-      }
     }
   }
 }
 
-type Refusal = impossible(Reason) | stuck(Stuck)
+// Why a batch can't be kept: one of its statements is plainly impossible, or a search got stuck.
+type Refusal = impossible(Triple, Reason) | stuck(Stuck)
 
-// A tree of three items that's plainly impossible refuses its batch, just as a search would.
-fn Sieve.offer_batch(edit self, batch: [Constraint]) -> Refusal? {
-  @thin_if_grown()
-  for constraint in batch {
-    if constraint is :outline(outline) and @verdict_on_tree(outline) is :impossible(reason) {
-      return :impossible(reason)
+// Returns the statements in the conflict, or at least those that the batch brought to it.
+fn Refusal.suspects(self) -> List<Triple> {
+  match self {
+    :impossible(triple, _) => [triple]
+    :stuck(stuck) => Knot.within(stuck).steps.map(step => step.tie)
+  }
+}
+
+// Gives up what has to go of a constraint that was refused by itself.
+fn Sieve.give_way(edit self, constraint: Constraint, refusal: Refusal) {
+  match constraint {
+    :triple(triple) | :small_tree(triple, _) => match refusal {
+      :impossible(_, reason) => @ledger.give_up(triple, reason)
+      :stuck(stuck) => {
+        @ledger.learn(stuck, triple)
+        @ledger.give_up(triple, :split)
+      }
+    }
+    :outline(outline) => {
+      @disputed_by_opinion[outline.opinion] = @keep_undisputed(outline)
+      @offer_in_pieces(outline, _ => false)
     }
   }
-
-  :stuck(try @try_to_keep(batch))
 }
 
 // What the kept statements say about another one, as far as can be seen without a search.
@@ -180,10 +185,6 @@ fn Sieve.verdict(self, triple: Triple) -> Verdict {
   if @ledger.splits.rule_out(triple) { :impossible(:split) } else { :unknown }
 }
 
-fn Sieve.verdict_on_tree(self, outline: Outline) -> Verdict {
-  @verdict(outline.only_triple() else return :unknown)
-}
-
 fn Sieve.settle_without_search(edit self, triple: Triple) -> Bool {
   match @verdict(triple) {
     :implied => {}
@@ -195,9 +196,9 @@ fn Sieve.settle_without_search(edit self, triple: Triple) -> Bool {
   true
 }
 
-// Drops what's plainly impossible and keeps the rest, or else takes none of it and says what's
-// stuck.
-fn Sieve.try_to_keep(edit self, batch: [Constraint]) -> Stuck? {
+// Drops the triples that are plainly impossible and keeps the rest, or else takes none of the
+// batch.
+fn Sieve.try_to_keep(edit self, batch: [Constraint]) -> Refusal? {
   @thin_if_grown()
   var added = Group {}, impossible = List<(Triple, Reason)>(), needs_search = false
   for constraint in batch {
@@ -206,9 +207,17 @@ fn Sieve.try_to_keep(edit self, batch: [Constraint]) -> Stuck? {
     })
 
     match constraint {
-      :outline(outline) => {
-        added.trees.push(constraint.compact())
-        if @verdict_on_tree(outline) is not :implied | :fits { needs_search = true }
+      :outline(_) => {
+        added.trees.push(constraint)
+        needs_search = true
+      }
+      :small_tree(triple, _) => {
+        added.trees.push(constraint)
+        match @verdict(triple) {
+          :implied | :fits => {}
+          :impossible(reason) => return :impossible(triple, reason)
+          :unknown => needs_search = true
+        }
       }
       :triple(triple) => match @verdict(triple) {
         :implied => {}
@@ -227,7 +236,7 @@ fn Sieve.try_to_keep(edit self, batch: [Constraint]) -> Stuck? {
   if needs_search {
     var trial = copy @kept
     trial.extend(added)
-    division = divide(trial, with_links: true) catch stuck { return stuck }
+    division = divide(trial, with_links: true) catch stuck { return :stuck(stuck) }
   }
 
   // These were ruled out by the old division, which owes nothing to the rest of the batch.
@@ -296,10 +305,9 @@ fn Sieve.offer_in_pieces(edit self, outline: Outline, is_kept: fn(Triple) -> Boo
 // then most of the tree's statements never have to be listed.
 fn Sieve.keep_undisputed(edit self, outline: Outline) -> Set<Item> {
   var disputed = Set<Item>()
-  while @try_to_keep_without(outline, disputed) is some(stuck) {
+  while @try_to_keep([outline.without(disputed)]) is some(refusal) {
     // What was kept before has no conflict, so some of the ties are always this tree's.
-    for step in Knot.within(stuck).steps {
-      tie = step.tie
+    for tie in refusal.suspects() {
       if tie.opinion == outline.opinion { disputed.extend([tie.first, tie.second, tie.odd]) }
     }
   }
@@ -307,7 +315,7 @@ fn Sieve.keep_undisputed(edit self, outline: Outline) -> Set<Item> {
   // That also sets aside innocent items, so each gets a chance to return.
   for item in disputed.keys() {
     _ = disputed.swap_remove(item)
-    if @try_to_keep_without(outline, disputed) is none {
+    if @try_to_keep([outline.without(disputed)]) is none {
       // It's part of the one that was just kept.
       _ = @kept.trees.remove(@kept.trees.size - 2)
     } else {
@@ -316,8 +324,4 @@ fn Sieve.keep_undisputed(edit self, outline: Outline) -> Set<Item> {
   }
 
   disputed
-}
-
-fn Sieve.try_to_keep_without(edit self, outline: Outline, left_out: Set<Item>) -> Stuck? {
-  @try_to_keep([:outline(outline.restricted(item => not left_out.has(item)))])
 }

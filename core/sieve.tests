@@ -6,7 +6,7 @@ test "following a guide keeps all that it satisfies, and drops just what's broke
   var rng = random.new(seed), sieve = Sieve.new()
   names = List.filled_by(3 + rng.below(12), item => "{item}")
   (said, guide) = (random_tree(names, edit rng), random_tree(names, edit rng))
-  sieve.follow(Guide(division_of(guide)), [:outline(outline_of(said))])
+  sieve.follow(Guide(division_of(guide)), [Constraint.of_tree(outline_of(said))])
   tree = tree_of(sieve.ledger.division)
   broken = said.statements().filter(statement => not tree.satisfies(statement))
   expect not broken.any(statement => guide.satisfies(statement))
