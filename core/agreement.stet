@@ -107,11 +107,8 @@ fn tree_of_common(take sieve: Sieve, runs: [[Constraint]], least: Size) -> Divis
 fn first_guess(take sieve: Sieve, level: [Constraint]) -> Division {
   fullest = level.max_by(group_count) else panic("no level is empty")
   sieve.offer_all([fullest], 1)
-  var item_count = sieve.kept.items.size
-  for constraint in level {
-    constraint.each_item(item => { item_count = max(item_count, Size(item) + 1) })
-  }
-
+  var item_count = sieve.kept.item_count
+  for constraint in level { item_count = max(item_count, constraint.item_count()) }
   sieve.ledger.division.arranged(List.filled_by(item_count, item => Item(item)))
 }
 

@@ -61,6 +61,13 @@ pub fn Constraint.each_item(self, visit: fn(Item)) {
   }
 }
 
+// How many items there are from 0 up to its highest.
+pub fn Constraint.item_count(self) -> Size {
+  var count: Size = 0
+  @each_item(item => { count = max(count, Size(item) + 1) })
+  count
+}
+
 pub fn Constraint.opinion(self) -> Size {
   match self {
     :triple(triple) | :small_tree(triple, _) => triple.opinion

@@ -8,13 +8,12 @@ import ./constraint { Constraint, Item, Outline, Triple }
 import ./shape { Shape }
 
 // Some items, and all that's been said about those items alone. Its parts come in the order of
-// their first items.
-pub data Group {
-  items: List<Item> = [],
-  // The partial trees. Their ties are taken first, in order.
-  trees: List<Constraint> = [],
-  triples: List<Triple> = [],
-}
+// their first items. Ties are taken in the order that their constraints were added, which decides
+// what a stuck group is blamed on.
+pub type Group { items: List<Item> = [], triples: List<Triple> = [], trees: List<Turn> = [] }
+
+// An outline, and how many of the group's triples were added before it.
+data Turn { outline: Outline, triples_before: Size }
 
 // A tree of numbered items, which are listed from left to right.
 pub data Division {
@@ -28,23 +27,42 @@ pub data Division {
 // A group that can't be divided, as just enough statements to tie all of its items together.
 pub data Stuck { ties: List<Triple> }
 
+// Its items count up from 0, and nothing has been said about them yet.
+pub fn Group.new(item_count: Size) -> Group {
+  Group { items: List.filled_by(item_count, item => Item(item)) }
+}
+
+// Adds the trees first, and then the answers.
 pub fn Group.of(item_count: Size, constraints: [Constraint]) -> Group {
-  var group = Group { items: List.filled_by(item_count, item => Item(item)) }
-  for constraint in constraints { group.add(constraint) }
+  var group = Group(item_count)
+  for constraint in constraints {
+    if constraint is not :triple(_) { group.add(constraint) }
+  }
+
+  for constraint in constraints {
+    if constraint is :triple(_) { group.add(constraint) }
+  }
+
   group
 }
 
-fn Group.add(edit self, constraint: Constraint) {
+pub fn Group.add(edit self, constraint: Constraint) {
   match constraint {
-    :triple(triple) => @triples.push(triple)
-    :small_tree(_, _) | :outline(_) => @trees.push(constraint)
+    :triple(triple) | :small_tree(triple, _) => @triples.push(triple)
+    :outline(outline) => @add_outline(outline)
   }
 }
 
-pub fn Group.extend(edit self, other: Group) {
-  @items.extend(other.items)
-  @trees.extend(other.trees)
-  @triples.extend(other.triples)
+pub fn Group.add_triples(edit self, triples: [Triple]) { @triples.extend(triples) }
+
+fn Group.add_outline(edit self, take outline: Outline) {
+  @trees.push(Turn { outline, triples_before: @triples.size })
+}
+
+// Returns the triples that were added just before one of the trees, or else after them all.
+fn Group.triples_up_to(self, turn: Size) -> [Triple] {
+  start = if turn == 0 { 0 } else { @trees[turn - 1].triples_before }
+  @triples[start..(@trees.get(turn)?.triples_before else @triples.size)]
 }
 
 // A group, with the statements that tied it together when its parent was divided.
@@ -93,7 +111,8 @@ pub fn arranged_outline(take outline: Outline, order: [Item]) -> Outline {
 }
 
 fn divide_alone(take outline: Outline, order: [Item]) -> Division {
-  group = Group { items: order, trees: [Constraint.of_tree(outline)] }
+  var group = Group { items: order }
+  group.add_outline(outline)
   divide(group) catch _ { panic("one tree has no conflict") }
 }
 
@@ -137,48 +156,39 @@ fn Group.split(take self, edit slots: [u32], with_ties: Bool) -> List<Part> fail
 }
 
 fn Group.each_tie(self, visit: fn(Triple)) {
-  for tree in @trees {
-    match tree {
-      :outline(outline) => outline.each_tie(visit)
-      :triple(triple) | :small_tree(triple, _) => visit(triple)
-    }
+  for turn in 0..=@trees.size {
+    for triple in @triples_up_to(turn) { visit(triple) }
+    if @trees.get(turn) is some(tree) { tree.outline.each_tie(visit) }
   }
-
-  for triple in @triples { visit(triple) }
 }
 
 // A statement whose odd one lands apart from its pair is now satisfied, so no part gets it.
 fn Group.distribute(take self, part_of: [u32], part_count: Size) -> List<Part> {
-  var parts = List.filled(part_count, Part {})
+  var parts = List.filled(part_count, Part {}), latest_turn = List.filled(part_count, -1)
   for item in @items { parts[part_of[item]].group.items.push(item) }
-  for triple in @triples {
-    part = part_of[triple.first]
-    if part_of[triple.odd] == part { parts[part].group.triples.push(triple) }
-  }
+  for turn in 0..=@trees.size {
+    for triple in @triples_up_to(turn) {
+      part = part_of[triple.first]
+      if part_of[triple.odd] == part { parts[part].group.triples.push(triple) }
+    }
 
-  var latest_tree = List.filled(part_count, -1)
-  for index, tree in @trees {
-    match tree {
-      :triple(triple) | :small_tree(triple, _) => {
-        part = part_of[triple.first]
-        if part_of[triple.odd] == part { parts[part].group.trees.push(tree) }
-      }
-      :outline(outline) => if outline.leaves.size >= 3 {
-        // The branches that land in the same part stay one tree.
-        bounds = outline.branch_bounds()
-        for branch in 1..bounds.size {
-          leaves = outline.leaves[bounds[branch - 1]..bounds[branch]]
-          part = part_of[leaves[0].item]
-          edit trees = parts[part].group.trees
-          if latest_tree[part] == index and edit trees[trees.size - 1] is :outline(started) {
-            started.leaves.extend(leaves)
-          } else {
-            trees.push(:outline(Outline { leaves, opinion: outline.opinion }))
-          }
+    tree = @trees.get(turn) else break
+    outline = tree.outline
+    if outline.leaves.size < 3 { continue }
 
-          latest_tree[part] = index
-        }
+    // The branches that land in the same part stay one tree.
+    bounds = outline.branch_bounds()
+    for branch in 1..bounds.size {
+      leaves = outline.leaves[bounds[branch - 1]..bounds[branch]]
+      part = part_of[leaves[0].item]
+      edit group = parts[part].group
+      if latest_turn[part] == turn {
+        group.trees[group.trees.size - 1].outline.leaves.extend(leaves)
+      } else {
+        group.add_outline(Outline { leaves, opinion: outline.opinion })
       }
+
+      latest_turn[part] = turn
     }
   }
 

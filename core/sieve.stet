@@ -37,9 +37,33 @@ pub fn sift(take ranked: List<Constraint>) -> Selection {
   sieve.into_selection()
 }
 
+// Accepted constraints. Trees stay as they came, in order, while triples are sorted and thinned.
+pub data Kept {
+  // The items count up from 0, only as far as these constraints need.
+  item_count: Size = 0,
+  trees: List<Constraint> = [],
+  triples: List<Triple> = [],
+}
+
+// Returns the group of all that would be kept, with the trees first.
+fn Kept.group_with(self, added: Kept) -> Group {
+  var group = Group(added.item_count)
+  for tree in @trees { group.add(tree) }
+  for tree in added.trees { group.add(tree) }
+  group.add_triples(@triples)
+  group.add_triples(added.triples)
+  group
+}
+
+fn Kept.add(edit self, take added: Kept) {
+  Kept { item_count, trees, triples } = take added
+  @item_count = item_count
+  @trees.append(trees)
+  @triples.append(triples)
+}
+
 pub type Sieve {
-  // Its items count up from 0, only as far as the accepted constraints need.
-  pub readonly kept: Group = Group {},
+  pub readonly kept: Kept = Kept {},
   // Its division is the one that `divide` gives for what's kept.
   pub readonly ledger: Ledger,
   // This is for that division's shape.
@@ -200,12 +224,10 @@ fn Sieve.settle_without_search(edit self, triple: Triple) -> Bool {
 // batch.
 fn Sieve.try_to_keep(edit self, batch: [Constraint]) -> Refusal? {
   @thin_if_grown()
-  var added = Group {}, impossible = List<(Triple, Reason)>(), needs_search = false
+  var added = Kept { item_count: @kept.item_count }
+  var impossible = List<(Triple, Reason)>(), needs_search = false
   for constraint in batch {
-    constraint.each_item(item => {
-      for next in @kept.items.size + added.items.size..=item { added.items.push(Item(next)) }
-    })
-
+    added.item_count = max(added.item_count, constraint.item_count())
     match constraint {
       :outline(_) => {
         added.trees.push(constraint)
@@ -234,8 +256,7 @@ fn Sieve.try_to_keep(edit self, batch: [Constraint]) -> Refusal? {
   added.triples = @thinned(replace(edit added.triples, []))
   var division: Division? = none
   if needs_search {
-    var trial = copy @kept
-    trial.extend(added)
+    trial = @kept.group_with(added)
     division = divide(trial, with_links: true) catch stuck { return :stuck(stuck) }
   }
 
@@ -246,7 +267,7 @@ fn Sieve.try_to_keep(edit self, batch: [Constraint]) -> Refusal? {
     @ledger.move_to(found)
   }
 
-  @kept.extend(added)
+  @kept.add(added)
   none
 }
 
