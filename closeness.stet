@@ -4,16 +4,16 @@
 pub module
 
 import scan
-import ./core/agreement { agreed_tree, sift_toward }
+import ./core/agreement { agreed_tree, ranked_for_agreement, sift_toward }
 import ./core/audit { is_exact }
 import ./core/ballot { ballots_ignore_order, ballots_of }
 import ./core/checked { checked_tangle, checked_tree }
-import ./core/constraint { Problem }
 import ./core/divide { Group, divide }
 import ./core/dropped as dropped_module { dropped_of }
 import ./core/fairness { is_fair }
 import ./core/knot { Knot }
-import ./core/opinion as opinion_module { Peers, has_each_other_item_once, is_flat, is_forced_out }
+import ./core/opinion as opinion_module { Peers, has_each_other_item_once, is_forced_out }
+import ./core/problem { Problem }
 import ./core/reading { Reading, forces_out_no_more, set_of }
 import ./core/sieve { Selection, sift }
 import ./core/statement as statement_module
@@ -73,7 +73,7 @@ pub fn build(opinions: [Opinion], leave_out: [Str] = []) -> Tree fails Tangle {
 
   reading = Reading(opinions, leave_out)
   remaining = reading.opinions()
-  problem = Problem.in_order(remaining, reading.heard)
+  problem = reading.problem()
   division = divide(Group.of(problem.names.size, problem.constraints)) catch stuck {
     fail checked_tangle(Knot.within(stuck).tightened(), problem.names, remaining)
   }
@@ -151,9 +151,8 @@ pub fn build_dropping_conflicts(opinions: [Opinion], leave_out: [Str] = []) -> C
 
   reading = Reading(opinions, leave_out)
   remaining = reading.opinions()
-  ranking = ranking_of(opinions, reading.heard)
-  problem = Problem.in_order(remaining, ranking)
-  selection = sift(ranking.map(index => problem.constraints[index]))
+  problem = reading.problem().ranked(at => opinions[at].trust)
+  selection = sift(problem.constraints)
   compromise = checked_compromise(selection, problem, remaining, :earlier)
   proof forces_out_no_more(remaining, opinions, leave_out, compromise.tree, :earlier)
   compromise
@@ -229,14 +228,8 @@ pub fn build_by_agreement(opinions: [Opinion], leave_out: [Str] = []) -> Comprom
   agreed = agreed_tree(ballots_of(opinions, set_of(leave_out)))
   reading = Reading(opinions, leave_out)
   remaining = reading.opinions()
-
-  // The items that only flat trees have are numbered last, so that the search never meets them.
-  flat = reading.heard.filter(index => is_flat(remaining[index]))
-  ranking = ranking_of(opinions, reading.heard.filter(index => not is_flat(remaining[index])))
-  problem = Problem.in_order(remaining, ranking + flat)
-  var ranked = ranking.map(index => problem.constraints[index])
-  for edit constraint in ranked { constraint.treat_as_answer() }
-  selection = sift_toward(agreed, ranked, problem.names, opinions)
+  problem = ranked_for_agreement(reading.problem(), at => opinions[at].trust)
+  selection = sift_toward(agreed, problem, opinions)
   compromise = checked_compromise(selection, problem, remaining, :earlier_or_later)
   proof forces_out_no_more(remaining, opinions, leave_out, compromise.tree, :earlier_or_later)
   if not (compromise.tree.honors(agreed) and agreed.honors(compromise.tree)) {
@@ -274,12 +267,6 @@ pub proof fn order_has_no_say_without(
   }
 
   ballots_ignore_order(opinions, reordered, set_of(leave_out))
-}
-
-// Returns some opinions' indexes, from the most trusted down.
-fn ranking_of(opinions: [Opinion], take indexes: List<Int>) -> List<Int> {
-  indexes.sort_with((a, b) => opinions[a].trust > opinions[b].trust)
-  indexes
 }
 
 // It claims of the remaining opinions what its callers claim of the ones that they were given.
@@ -326,7 +313,7 @@ fn checked_compromise(
   }
 
   Selection { ledger, disputed_by_opinion } = take selection
-  division = ledger.division.arranged(problem.items_as_mentioned())
+  division = ledger.division.arranged(problem.mention_order)
   tree = checked_tree(division, problem.names, opinions)
   account = ledger.into_account()
   if not is_fair(account, problem.names, tree, opinions, peers) {

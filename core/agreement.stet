@@ -8,32 +8,38 @@ import ./divide { Division }
 import ./guide { Guide }
 import ./moves { Voters }
 import ./opinion { Opinion }
+import ./problem { Problem }
 import ./sieve { Selection, Sieve }
 import ./tree { Tree }
 
 // The search only sees ballots, so the order of the opinions can't affect it.
 pub fn agreed_tree(ballots: [Ballot]) -> Tree {
-  problem = problem_of(ballots)
-  heard = problem.constraints[..ballots.count(ballot => ballot.is_heard)]
-  sieve = sift_levels(heard, at => ballots[at].trust, vote)
+  problem = ranked_for_agreement(problem_of(ballots), at => ballots[at].trust)
+  sieve = sift_levels(problem.constraints, at => ballots[at].trust, vote)
   division = sieve.ledger.division.arranged(List.filled_by(problem.names.size, item => Item(item)))
   Tree.of_shape(division.shape, division.items.map(item => problem.names[item])) catch _ {
     panic("the search repeated an item")
   }
 }
 
+// Agreement only goes by statements. So a flat tree just brings its items into the tree, once the
+// search is over, and a small tree is the same as its answer.
+pub fn ranked_for_agreement(take problem: Problem, trust_of: fn(Size) -> Int) -> Problem {
+  problem.constraints.retain(constraint => not (constraint is :outline(tree) and tree.is_flat()))
+  for edit constraint in problem.constraints { constraint.treat_as_answer() }
+  problem.ranked(trust_of)
+}
+
 // Finds what each opinion loses to the agreed tree, and why, in the order that it's reported in.
-pub fn sift_toward(
-  agreed: Tree,
-  ranked: [Constraint],
-  names: [Text],
-  opinions: [Opinion],
-) -> Selection {
-  var items = List.filled(names.size, Item(0))
-  for item, name in names { items[agreed.positions[name]] = Item(item) }
+pub fn sift_toward(agreed: Tree, problem: Problem, opinions: [Opinion]) -> Selection {
+  var items = List.filled(problem.names.size, Item(0))
+  for item, name in problem.names { items[agreed.positions[name]] = Item(item) }
   guide = Guide(Division { shape: agreed.shape, items })
-  sieve =
-    sift_levels(ranked, at => opinions[at].trust, (edit above, level) => above.follow(guide, level))
+  sieve = sift_levels(
+    problem.constraints,
+    at => opinions[at].trust,
+    (edit above, level) => above.follow(guide, level),
+  )
   sieve.into_selection()
 }
 

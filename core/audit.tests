@@ -1,4 +1,4 @@
-import ./constraint { Problem }
+import ./problem { Problem }
 import ./dropped { dropped_of }
 
 type Name = a | b | c | d

@@ -1,20 +1,17 @@
 // Opinions as agreement sees them, with no trace of their order, their authors or how their trees
 // were written.
 
-import ./constraint { Constraint, Item, Leaf, Outline, Problem, Triple }
+import ./constraint { Constraint, Item, Leaf, Outline, Triple }
 import ./divide { arranged_outline }
-import ./opinion { Opinion, is_flat }
+import ./opinion { Opinion }
+import ./problem { Draft, Problem }
 import ./statement { Statement }
 import ./tree { Tree }
 
 // The items and heights of an outline. An answer has no heights, and its odd one comes last.
-// A flat tree or a skipped answer isn't heard, and only serves to bring its items into the tree.
-pub data Ballot { is_heard: Bool = true, trust: Int, names: List<Text>, heights: List<u32> }
-
-Ballot is Ordered
+pub data Ballot { trust: Int, names: List<Text>, heights: List<u32> }
 
 // Returns them with the most trusted first, and otherwise in an order that their names decide.
-// Those that aren't heard come after all the rest.
 pub fn ballots_of(opinions: [Opinion], left_out: Set<Text>) -> List<Ballot> {
   claim every opinion in opinions { Ballot.without(opinion, left_out) returns _ }
   claim result.sorted(comes_before)
@@ -33,7 +30,10 @@ pub fn ballots_of(opinions: [Opinion], left_out: Set<Text>) -> List<Ballot> {
   ballots
 }
 
-fn comes_before(one: Ballot, other: Ballot) -> Bool { other < one }
+// This order decides how ties fall. It compares every field, so only equal ballots can swap places.
+fn comes_before(one: Ballot, other: Ballot) -> Bool {
+  (one.trust, one.names[..], one.heights[..]) > (other.trust, other.names[..], other.heights[..])
+}
 
 spec fn are_in_one_order(a: Ballot, b: Ballot, c: Ballot) -> Bool {
   not (comes_before(a, b) and comes_before(b, a))
@@ -63,7 +63,7 @@ fn Ballot.without(opinion: Opinion, left_out: Set<Text>) -> Ballot {
 fn Ballot.of(opinion: Opinion) -> Ballot {
   match opinion.content {
     :answer(answer) => Ballot.of_answer(answer, opinion.trust)
-    :tree(tree) => Ballot { ..Ballot.of_tree(tree, opinion.trust), is_heard: not is_flat(opinion) }
+    :tree(tree) => Ballot.of_tree(tree, opinion.trust)
   }
 }
 
@@ -87,20 +87,20 @@ fn Ballot.of_tree(tree: Tree, trust: Int) -> Ballot {
   }
 }
 
-// Numbers the items as they're first met.
-pub fn problem_of(ballots: [Ballot]) -> Problem {
-  var numbers = Map<Text, Item>(), constraints = List<Constraint>()
-  for index, ballot in ballots {
-    items = ballot.names.map(name => numbers.get_or_insert(name, Item(numbers.size)))
-    opinion = u32(index)
-    if ballot.heights.is_empty() and items is [first, second, odd] {
-      constraints.push(:triple(Triple { first, second, odd, opinion }))
-    } else {
-      leaves =
-        List.filled_by(items.size, at => Leaf { item: items[at], height: ballot.heights[at] })
-      constraints.push(Constraint.of_tree(Outline { leaves, opinion }))
-    }
+fn Ballot.constraint(self, items: [Item], opinion: u32) -> Constraint {
+  if @heights.is_empty() and items is [first, second, odd] {
+    return :triple(Triple { first, second, odd, opinion })
   }
 
-  Problem { names: numbers.keys(), constraints }
+  leaves = List.filled_by(items.size, at => Leaf { item: items[at], height: @heights[at] })
+  Constraint.of_tree(Outline { leaves, opinion })
+}
+
+pub fn problem_of(ballots: [Ballot]) -> Problem {
+  var draft = Draft.new()
+  for index, ballot in ballots {
+    draft.add(ballot.names, items => ballot.constraint(items, u32(index)))
+  }
+
+  draft.finish()
 }

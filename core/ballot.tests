@@ -1,3 +1,4 @@
+import ./agreement { ranked_for_agreement }
 import /tests/shorthand { answer, partial }
 
 test "a ballot doesn't show who wrote an opinion, or how" {
@@ -6,10 +7,14 @@ test "a ballot doesn't show who wrote an opinion, or how" {
   expect Ballot.of(partial("(a, (c, b))", author: "Ann")) == Ballot.of(answer("bc|a"))
 }
 
-test "ballots are in one order, with the most trusted first and flat trees last" {
+test "ballots are in one order, and the search meets the most trusted first and no flat tree" {
   flat = [partial("(a, b, c)", -1), partial("", 2), partial("z")]
   opinions = flat[..] + [partial("((a, b), c)", -1), partial("((c, d), a)", 1)]
-  expect ballots_of(opinions, Set()) == ballots_of(opinions.reversed(), Set())
-  expect ballots_of(opinions, Set()).map(ballot => ballot.trust) == [1, -1, 2, 0, -1]
-  expect problem_of(ballots_of(opinions, Set())).names == ["c", "d", "a", "b", "z"]
+  ballots = ballots_of(opinions, Set())
+  expect ballots == ballots_of(opinions.reversed(), Set())
+  expect ballots.map(ballot => ballot.trust) == [2, 1, 0, -1, -1]
+
+  problem = ranked_for_agreement(problem_of(ballots), at => ballots[at].trust)
+  expect problem.constraints.map(constraint => ballots[constraint.opinion()].trust) == [1, -1]
+  expect problem.names == ["c", "d", "a", "b", "z"]
 }

@@ -1,6 +1,6 @@
 // Opinions in the form that the search works on, where each item is a number.
 
-import ./opinion { Citation, Opinion }
+import ./opinion { Citation }
 import ./shape { Shape }
 import ./statement { Statement }
 
@@ -61,6 +61,18 @@ pub fn Constraint.each_item(self, visit: fn(Item)) {
   }
 }
 
+// Gives each item the number that's listed for it.
+pub fn Constraint.renumber(edit self, numbers: [Item]) {
+  match edit self {
+    :triple(triple) | :small_tree(triple, _) => {
+      triple.first = numbers[triple.first]
+      triple.second = numbers[triple.second]
+      triple.odd = numbers[triple.odd]
+    }
+    :outline(outline) => for edit leaf in outline.leaves { leaf.item = numbers[leaf.item] }
+  }
+}
+
 // How many items there are from 0 up to its highest.
 pub fn Constraint.item_count(self) -> Size {
   var count: Size = 0
@@ -93,48 +105,6 @@ pub fn Constraint.as_outline(self) -> Outline {
 // Whether it has no group but its root, and so makes no statement.
 pub fn Outline.is_flat(self) -> Bool {
   @leaves.size < 3 or @leaves[2..].all(leaf => leaf.height == @leaves[1].height)
-}
-
-// Each opinion has one constraint, at its own index.
-pub data Problem { names: List<Text>, constraints: List<Constraint> }
-
-pub fn Problem.of(opinions: [Opinion]) -> Problem {
-  Problem.in_order(opinions, List.filled_by(opinions.size, index => index))
-}
-
-// Numbers the items as they're first met, when the opinions are read in this order. One that isn't
-// listed gets an empty constraint, and the items that only such opinions name come last, by name.
-pub fn Problem.in_order(opinions: [Opinion], order: [Int]) -> Problem {
-  var numbers = Map<Text, Item>()
-  var constraints =
-    List.filled(opinions.size, Constraint.outline(Outline { leaves: [], opinion: 0 }))
-  for index in order {
-    opinion = opinions[index]
-    items = opinion.items().map(name => numbers.get_or_insert(name, Item(numbers.size)))
-    constraints[index] = match opinion.content {
-      :tree(tree) => Constraint.of_tree(Outline.of(tree.shape, items, u32(index)))
-      :answer(_) =>
-        :triple(Triple { first: items[0], second: items[1], odd: items[2], opinion: u32(index) })
-    }
-  }
-
-  if order.size < opinions.size {
-    strays = opinions.flat_map(opinion => opinion.items().filter(name => not numbers.has(name)))
-    for name in strays.sorted() { _ = numbers.get_or_insert(name, Item(numbers.size)) }
-  }
-
-  Problem { names: numbers.keys(), constraints }
-}
-
-// Any that no constraint mentions come last.
-pub fn Problem.items_as_mentioned(self) -> List<Item> {
-  var items = Set<Item>()
-  for constraint in @constraints {
-    constraint.each_item(item => { items.add(item) })
-  }
-
-  for item in items.size..@names.size { items.add(Item(item)) }
-  items.keys()
 }
 
 pub fn Triple.partner_of(self, item: Item) -> Item {

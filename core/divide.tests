@@ -1,4 +1,4 @@
-import ./constraint { Problem }
+import ./problem { Problem }
 import ./opinion { Opinion }
 import ./tree { Tree }
 

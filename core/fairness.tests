@@ -1,4 +1,4 @@
-import ./constraint { Problem }
+import ./problem { Problem }
 import ./sieve { sift }
 import /tests/shorthand { answer }
 

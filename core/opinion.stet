@@ -79,11 +79,6 @@ pub fn Opinion.is_honored_by(self, tree: Tree) -> Bool {
   }
 }
 
-// Whether an opinion makes no statement, because it's a tree with no group but its root.
-pub fn is_flat(opinion: Opinion) -> Bool {
-  opinion.content is :tree(tree) and tree.shape.nodes.size <= tree.items.size + 1
-}
-
 internal fn Opinion.is_skipped(self, left_out: Set<Text>) -> Bool {
   @content is :answer(answer) and answer.names_any(left_out)
 }

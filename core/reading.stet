@@ -1,17 +1,12 @@
 // How opinions are read when some items are left out.
 
 import ./opinion { Citation, Opinion, Peers, is_forced_out, keeps_what_outranks }
+import ./problem { Draft, Problem }
 import ./statement { Statement }
 import ./tree { Tree }
 
 // It borrows the given opinions, so that they aren't copied when nothing is left out.
-pub type Reading {
-  given: [Opinion],
-  reduced: List<Opinion>?,
-  // The indexes of all but the skipped answers. The search mustn't be offered those, since even an
-  // opinion without statements can sway its choice of what another loses.
-  pub readonly heard: List<Int>,
-}
+pub type Reading { given: [Opinion], left_out: Set<Text>, reduced: List<Opinion>? }
 
 // Each opinion is as it was, but for the left-out items and the statements about them.
 pub spec fn is_rest_of(remaining: [Opinion], given: [Opinion], leave_out: [Str]) -> Bool {
@@ -40,17 +35,31 @@ pub fn Reading.new(given: [Opinion], leave_out: [Str]) -> Reading {
       == (citation.is_from(given) and citation.statement.avoids(leave_out))
   }
 
-  var heard = List.filled_by(given.size, index => Int(index))
-  if leave_out.is_empty() { return Reading { given, reduced: none, heard } }
-
   left_out = set_of(leave_out)
-  heard.retain(index => not given[index].is_skipped(left_out))
-  Reading { given, reduced: given.map(opinion => opinion.without(left_out)), heard }
+  if leave_out.is_empty() { return Reading { given, left_out, reduced: none } }
+  reduced = given.map(opinion => opinion.without(left_out))
+  Reading { given, left_out, reduced }
 }
 
 // Returns what's left of each opinion, at the index that it was given at.
 pub fn Reading.opinions(self) -> [Opinion] {
   if @reduced is some(reduced) { reduced } else { @given }
+}
+
+// What's left of a skipped answer is only its items. The search mustn't be offered it as a flat
+// tree, which would have a say in the order of the branches, and in what another tree loses.
+pub fn Reading.problem(self) -> Problem {
+  var draft = Draft.new(), strays = List<Text>()
+  for index, rest in @opinions() {
+    if @given[index].is_skipped(@left_out) {
+      strays.append(rest.items())
+    } else {
+      draft.add_opinion(rest, u32(index))
+    }
+  }
+
+  draft.add_strays(strays)
+  draft.finish()
 }
 
 pub fn set_of(names: [Str]) -> Set<Text> {

@@ -1,7 +1,8 @@
 // Reports which of a tree's groups and items the opinions bear out.
 
-import ./constraint { Item, Problem }
+import ./constraint { Item }
 import ./opinion { Opinion }
+import ./problem { Problem }
 import ./tally { Tally }
 import ./tree { Tree }
 
