@@ -9,7 +9,7 @@ import ./guide { Guide }
 import ./moves { Voters }
 import ./opinion { Opinion }
 import ./problem { Problem }
-import ./sieve { Selection, Sieve }
+import ./sieve { Halfway, Selection, Sieve }
 import ./tree { Tree }
 
 // The search only sees ballots, so the order of the opinions can't affect it.
@@ -58,39 +58,69 @@ fn sift_levels(
   sieve
 }
 
-// Improves a tree until no move helps, and no broken statement can be added to what it keeps. Each
-// round keeps more than the last. Moves start from just the groups that are forced, since that's
-// the tree which is returned. It's also shallower, which makes them much quicker.
-//
 // Moves can get stuck far from what a crowd agrees on. If the crowd's own tree keeps more, they
 // start again from there.
 fn vote(edit sieve: Sieve, level: [Constraint]) {
-  var best = first_guess(sieve, level)
-  items = best.items.sorted()
-  voters = Voters(level.map(constraint => constraint.as_outline()), items.size)
-  answers = sieve.kept.triples.map(triple => Constraint.triple(triple).as_outline())
-  fixed = Voters(answers + sieve.kept.trees.map(tree => tree.as_outline()), items.size)
-  var untried = crowd_tree(sieve, level).map(division => division.arranged(items))
-  loop {
-    var trial = copy sieve
-    guide = Guide(best)
-    trial.keep_satisfied(guide, level)
-    forced = trial.ledger.division.arranged(items)
-    if climb(forced, voters, fixed) is some(better) {
-      best = better
-      continue
-    }
+  guess = first_guess(sieve, level)
+  election = Election(sieve, level, guess.items.size)
+  crowd = crowd_tree(sieve, level).map(tree => election.completed(tree))
+  var settled = election.settle(guess)
+  if crowd is some(tree)
+      and election.voters.score(tree) > election.voters.score(settled.ledger.division) {
+    settled = election.settle(tree)
+  }
 
-    trial.offer_broken(guide, level)
-    best = trial.ledger.division
-    if best != forced { continue }
-    if untried.take() is some(crowd) and voters.score(crowd) > voters.score(best) {
-      best = crowd
-    } else {
-      sieve = trial
-      return
+  sieve = settled
+}
+
+// All that stays the same while one level of trust is being settled.
+type Election {
+  // What the more trusted levels keep. `fixed` has the same, in the form that moves need.
+  above: read Sieve,
+  fixed: Voters,
+  // This level's constraints, in those two forms too.
+  level: [Constraint],
+  voters: Voters,
+  items: List<Item>,
+}
+
+fn Election.new(above: Sieve, level: [Constraint], item_count: Size) -> Election {
+  answers = above.kept.triples.map(triple => Constraint.triple(triple).as_outline())
+  Election {
+    above,
+    fixed: Voters(answers + above.kept.trees.map(tree => tree.as_outline()), item_count),
+    level,
+    voters: Voters(level.map(constraint => constraint.as_outline()), item_count),
+    items: List.filled_by(item_count, item => Item(item)),
+  }
+}
+
+// Puts any items that a tree lacks at its top.
+fn Election.completed(self, tree: Division) -> Division { tree.arranged(@items) }
+
+// Improves a tree until no move helps, and no broken statement can be added to what it keeps.
+fn Election.settle(self, take tree: Division) -> Sieve {
+  loop {
+    match @round_from(tree) {
+      :improved(better) => tree = better
+      :settled(sieve) => return sieve
     }
   }
+}
+
+// An improved tree keeps more than the last, so the rounds come to an end.
+type Round = improved(Division) | settled(Sieve)
+
+// Moves start from just the groups that are forced, since that's the tree which is returned. It's
+// also shallower, which makes them much quicker.
+fn Election.round_from(self, tree: Division) -> Round {
+  halfway = Halfway(@above, Guide(tree), @level)
+  forced = @completed(halfway.sieve.ledger.division)
+  if climb(forced, @voters, @fixed) is some(moved) { return :improved(moved) }
+
+  repaired = halfway.finish()
+  if repaired.ledger.division == forced { return :settled(repaired) }
+  :improved(repaired.ledger.division)
 }
 
 // Returns a tree that satisfies what's kept, and the opinions that are given at least n times, for

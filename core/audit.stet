@@ -1,7 +1,7 @@
 // Checks that the statements which the search dropped are exactly those that its tree breaks.
 
 import ./constraint { Item, Triple }
-import ./dropped { Dropped, tally }
+import ./dropped { Dropped, times_cited }
 import ./losses { Overlay, Trio }
 import ./opinion { Opinion }
 import ./statement { Statement }
@@ -58,7 +58,7 @@ pub spec fn has_losses(
   tree: Tree,
 ) -> Bool {
   every statement: Statement {
-    tally(triples, names, at, statement)
+    times_cited(triples, names, at, statement)
       == Int(opinion.makes(statement) and not tree.shows(statement))
   }
 }
@@ -69,13 +69,13 @@ data Report { opinion: Size, triples: [Triple], names: [Text] }
 spec fn Report.count_in_first(self, count: Int, statement: Statement) -> Int {
   require 0 <= count <= @triples.size
 
-  tally(@triples[..count], @names, @opinion, statement)
+  times_cited(@triples[..count], @names, @opinion, statement)
 }
 
 fn Report.is_exact_for_answer(self, answer: Statement, tree: Tree) -> Bool {
   claim if result {
     every statement: Statement {
-      tally(@triples, @names, @opinion, statement)
+      times_cited(@triples, @names, @opinion, statement)
         == Int(statement == answer and not tree.shows(statement))
     }
   }
@@ -98,7 +98,7 @@ fn Report.is_exact_for_tree(
 ) -> Bool {
   claim if result {
     every statement: Statement {
-      tally(@triples, @names, @opinion, statement)
+      times_cited(@triples, @names, @opinion, statement)
         == Int(partial.shows(statement) and not tree.shows(statement))
     }
   }

@@ -28,7 +28,12 @@ pub fn dropped_of(take triples: List<Triple>, names: [Text], opinions: [Opinion]
 }
 
 // How many times these triples cite a statement from one opinion.
-pub spec fn tally(triples: [Triple], names: [Text], opinion: Int, statement: Statement) -> Int {
+pub spec fn times_cited(
+  triples: [Triple],
+  names: [Text],
+  opinion: Int,
+  statement: Statement,
+) -> Int {
   triples.count(triple => triple.opinion == opinion and triple.states(statement, names))
 }
 
@@ -52,7 +57,7 @@ pub fn Dropped.list(self) -> List<Citation> {
   claim every citation: Citation {
     result.count_of(citation)
       == if @authors.get(citation.opinion) == citation.author {
-        tally(@triples, @names, citation.opinion, citation.statement)
+        times_cited(@triples, @names, citation.opinion, citation.statement)
       } else {
         0
       }
@@ -69,7 +74,8 @@ fn Dropped.cite(self, triple: Triple) -> Citation {
 internal fn Dropped.run_of(self, opinion: Size, opinions: [Opinion]) -> [Triple]? {
   claim if result is some(run) {
     every statement: Statement {
-      tally(@triples, @names, opinion, statement) == tally(run, @names, opinion, statement)
+      times_cited(@triples, @names, opinion, statement)
+        == times_cited(run, @names, opinion, statement)
     }
   }
 
@@ -84,7 +90,8 @@ internal fn Dropped.run_of(self, opinion: Size, opinions: [Opinion]) -> [Triple]
   run = @triples[start..start + count]
   if not run.all(triple => triple.opinion == opinion) { return none }
   prove every statement: Statement {
-    tally(@triples, @names, opinion, statement) == tally(run, @names, opinion, statement)
+    times_cited(@triples, @names, opinion, statement)
+      == times_cited(run, @names, opinion, statement)
   } by {
     run_has_them_all(@triples[..start], run, @triples[start + count..], @names, opinion, statement)
   }
@@ -102,8 +109,8 @@ proof fn run_has_them_all(
 ) {
   require every triple in run { triple.opinion == opinion }
   require (ahead + run + behind).count(triple => triple.opinion == opinion) == run.size
-  claim tally(ahead + run + behind, names, opinion, statement)
-    == tally(run, names, opinion, statement)
+  claim times_cited(ahead + run + behind, names, opinion, statement)
+    == times_cited(run, names, opinion, statement)
 
   prove run.count(triple => triple.opinion == opinion) == run.size
 }

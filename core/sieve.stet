@@ -93,14 +93,28 @@ pub fn Sieve.settle_without_choice(edit self, batch: [Constraint]) -> Bool {
   @try_to_keep(batch) is none
 }
 
-// Keeps all that a guide satisfies of some constraints, and then offers the rest in order.
+// Keeps all that a guide satisfies of some constraints, and then offers the rest in order. The
+// guide has to satisfy what's kept already.
 pub fn Sieve.follow(edit self, guide: Guide, constraints: [Constraint]) {
   @keep_satisfied(guide, constraints)
   @offer_broken(guide, constraints)
 }
 
-// The guide has to satisfy what's kept already.
-pub fn Sieve.keep_satisfied(edit self, guide: Guide, constraints: [Constraint]) {
+// A sieve that's halfway through following a guide. It has kept all that the guide satisfies, and
+// hasn't yet been offered the rest.
+pub type Halfway { pub readonly sieve: Sieve, guide: Guide, constraints: [Constraint] }
+
+pub fn Halfway.new(take sieve: Sieve, take guide: Guide, constraints: [Constraint]) -> Halfway {
+  sieve.keep_satisfied(guide, constraints)
+  Halfway { sieve, guide, constraints }
+}
+
+pub fn Halfway.finish(take self) -> Sieve {
+  @sieve.offer_broken(@guide, @constraints)
+  take @sieve
+}
+
+fn Sieve.keep_satisfied(edit self, guide: Guide, constraints: [Constraint]) {
   var satisfied = List<Constraint>()
   for constraint in constraints {
     match constraint {
@@ -118,8 +132,7 @@ pub fn Sieve.keep_satisfied(edit self, guide: Guide, constraints: [Constraint]) 
   if @try_to_keep(satisfied) is not none { panic("what one tree satisfies has no conflict") }
 }
 
-// This has to come after `keep_satisfied`, with the same arguments.
-pub fn Sieve.offer_broken(edit self, guide: Guide, constraints: [Constraint]) {
+fn Sieve.offer_broken(edit self, guide: Guide, constraints: [Constraint]) {
   for constraint in constraints {
     match constraint {
       :triple(triple) | :small_tree(triple, _) => if not guide.satisfies(triple) {
