@@ -5,17 +5,15 @@ pub module
 
 import scan
 import ./core/agreement { agreed_tree, ranked_for_agreement, sift_toward }
-import ./core/audit { is_exact }
 import ./core/ballot { ballots_ignore_order, ballots_of }
-import ./core/checked { checked_tangle, checked_tree }
+import ./core/checked { checked_compromise, checked_tangle, checked_tree }
+import ./core/compromise as compromise_module { is_fair_tree, reports_every_loss }
 import ./core/divide { Group, divide }
-import ./core/dropped as dropped_module { dropped_of }
-import ./core/fairness { is_fair }
+import ./core/dropped as dropped_module
 import ./core/knot { Knot }
-import ./core/opinion as opinion_module { Peers, has_each_other_item_once, is_forced_out }
-import ./core/problem { Problem }
-import ./core/reading { Reading, forces_out_no_more, set_of }
-import ./core/sieve { Selection, sift }
+import ./core/opinion as opinion_module { has_each_other_item_once }
+import ./core/reading { Reading, set_of }
+import ./core/sieve { sift }
 import ./core/statement as statement_module
 import ./core/support as support_module { support_of }
 import ./core/tangle as tangle_module
@@ -24,6 +22,7 @@ import ./core/trimming { trimmed }
 
 pub type Branch = tree_module.Branch
 pub type Citation = opinion_module.Citation
+pub type Compromise = compromise_module.Compromise
 pub type Content = opinion_module.Content
 pub type Dropped = dropped_module.Dropped
 pub type GroupSupport = support_module.GroupSupport
@@ -86,76 +85,17 @@ pub fn build(opinions: [Opinion], leave_out: [Str] = []) -> Tree fails Tangle {
   tree
 }
 
-// The tree satisfies every statement apart from the dropped ones.
-pub data Compromise { tree: Tree, dropped: Dropped }
-
 // Returns a tree of all the items, whatever the opinions are. A statement is only dropped if no
 // tree satisfies it together with the kept statements that are at least as trusted. Of two opinions
 // with equal trust, the earlier one wins. The search isn't proved, so all of that is checked on
 // every call. Items are left out as in `build`, and statements about them don't count as dropped.
 pub fn build_dropping_conflicts(opinions: [Opinion], leave_out: [Str] = []) -> Compromise {
-  claim has_each_other_item_once(result.tree, opinions, leave_out)
-
-  // No statement is given up to keep a less trusted one.
-  claim every at, opinion in opinions {
-    every statement: Statement {
-      if opinion.makes(statement)
-          and statement.avoids(leave_out)
-          and not result.tree.shows(statement) {
-        is_forced_out(statement, result.tree, opinions, at, :earlier)
-      }
-    }
-  }
-
-  // Someone who agrees with everyone as trusted as they are loses nothing, whatever the rest say.
-  claim every opinion in opinions {
-    every tree: Tree {
-      if every other in opinions {
-        other.trust < opinion.trust or other.holds_without(leave_out, tree)
-      } {
-        opinion.holds_without(leave_out, result.tree)
-      }
-    }
-  }
-
-  // The list has each statement that the tree breaks, once for each opinion that made it, and
-  // nothing else. A statement about an item that's left out isn't listed.
-  claim if result.dropped.list() returns list {
-    every citation: Citation {
-      list.count_of(citation) == Int(
-        citation.is_from(opinions)
-          and citation.statement.avoids(leave_out)
-          and not result.tree.shows(citation.statement)
-      )
-    }
-  }
-
-  // It goes from the most trusted opinion down, and with equal trust the earlier comes first.
-  claim if result.dropped.list() returns list {
-    every at in 1..list.size {
-      opinions.get(list[at - 1].opinion) is some(ahead)
-        and opinions.get(list[at].opinion) is some(behind)
-        and ahead.trust >= behind.trust
-        and (ahead.trust > behind.trust or list[at - 1].opinion <= list[at].opinion)
-    }
-  }
-
-  claim result.dropped.count_by_opinion.size == opinions.size
-
-  // An opinion that's reported to have lost nothing holds in full, but for what's left out.
-  claim every at, opinion in opinions {
-    if result.dropped.count_by_opinion.get(at) == 0 {
-      opinion.holds_without(leave_out, result.tree)
-    }
-  }
+  claim is_fair_tree(result.tree, opinions, leave_out, peers: :earlier)
+  claim reports_every_loss(result, opinions, leave_out)
 
   reading = Reading(opinions, leave_out)
-  remaining = reading.opinions()
   problem = reading.problem().ranked(at => opinions[at].trust)
-  selection = sift(problem.constraints)
-  compromise = checked_compromise(selection, problem, remaining, :earlier)
-  proof forces_out_no_more(remaining, opinions, leave_out, compromise.tree, :earlier)
-  compromise
+  checked_compromise(sift(problem.constraints), problem, reading, :earlier)
 }
 
 // Returns a tree of all the items, where trust comes first and then numbers decide. No move of one
@@ -165,60 +105,8 @@ pub fn build_dropping_conflicts(opinions: [Opinion], leave_out: [Str] = []) -> C
 // the opinions has no say in the groups. It needn't be the best of all trees.
 // Items are left out as in `build_dropping_conflicts`.
 pub fn build_by_agreement(opinions: [Opinion], leave_out: [Str] = []) -> Compromise {
-  claim has_each_other_item_once(result.tree, opinions, leave_out)
-
-  // No statement is given up to keep a less trusted one.
-  claim every at, opinion in opinions {
-    every statement: Statement {
-      if opinion.makes(statement)
-          and statement.avoids(leave_out)
-          and not result.tree.shows(statement) {
-        is_forced_out(statement, result.tree, opinions, at, :earlier_or_later)
-      }
-    }
-  }
-
-  // Someone who agrees with everyone as trusted as they are loses nothing, whatever the rest say.
-  claim every opinion in opinions {
-    every tree: Tree {
-      if every other in opinions {
-        other.trust < opinion.trust or other.holds_without(leave_out, tree)
-      } {
-        opinion.holds_without(leave_out, result.tree)
-      }
-    }
-  }
-
-  // The list has each statement that the tree breaks, once for each opinion that made it, and
-  // nothing else. A statement about an item that's left out isn't listed.
-  claim if result.dropped.list() returns list {
-    every citation: Citation {
-      list.count_of(citation) == Int(
-        citation.is_from(opinions)
-          and citation.statement.avoids(leave_out)
-          and not result.tree.shows(citation.statement)
-      )
-    }
-  }
-
-  // It goes from the most trusted opinion down, and with equal trust the earlier comes first.
-  claim if result.dropped.list() returns list {
-    every at in 1..list.size {
-      opinions.get(list[at - 1].opinion) is some(ahead)
-        and opinions.get(list[at].opinion) is some(behind)
-        and ahead.trust >= behind.trust
-        and (ahead.trust > behind.trust or list[at - 1].opinion <= list[at].opinion)
-    }
-  }
-
-  claim result.dropped.count_by_opinion.size == opinions.size
-
-  // An opinion that's reported to have lost nothing holds in full, but for what's left out.
-  claim every at, opinion in opinions {
-    if result.dropped.count_by_opinion.get(at) == 0 {
-      opinion.holds_without(leave_out, result.tree)
-    }
-  }
+  claim is_fair_tree(result.tree, opinions, leave_out, peers: :earlier_or_later)
+  claim reports_every_loss(result, opinions, leave_out)
 
   // What the tree says only depends on the ballots.
   claim if agreed_tree(ballots_of(opinions, set_of(leave_out))) returns tree {
@@ -227,11 +115,9 @@ pub fn build_by_agreement(opinions: [Opinion], leave_out: [Str] = []) -> Comprom
 
   agreed = agreed_tree(ballots_of(opinions, set_of(leave_out)))
   reading = Reading(opinions, leave_out)
-  remaining = reading.opinions()
   problem = ranked_for_agreement(reading.problem(), at => opinions[at].trust)
   selection = sift_toward(agreed, problem, opinions)
-  compromise = checked_compromise(selection, problem, remaining, :earlier_or_later)
-  proof forces_out_no_more(remaining, opinions, leave_out, compromise.tree, :earlier_or_later)
+  compromise = checked_compromise(selection, problem, reading, :earlier_or_later)
   if not (compromise.tree.honors(agreed) and agreed.honors(compromise.tree)) {
     panic("the search strayed from the agreed tree")
   }
@@ -239,20 +125,22 @@ pub fn build_by_agreement(opinions: [Opinion], leave_out: [Str] = []) -> Comprom
   compromise
 }
 
-// Reordering the opinions never changes which statements the tree satisfies. Those decide its
-// groups, and what each opinion loses.
-pub proof fn order_has_no_say(opinions: [Opinion], reordered: [Opinion], statement: Statement) {
-  require is_permutation(opinions, reordered)
-  claim if build_by_agreement(opinions) returns one {
-    if build_by_agreement(reordered) returns other {
+// Agreement's trees for two lists of opinions both satisfy the statement, or else neither does.
+spec fn agree_on(
+  statement: Statement,
+  given: [Opinion],
+  others: [Opinion],
+  leave_out: [Str],
+) -> Bool {
+  if build_by_agreement(given, leave_out) returns one {
+    if build_by_agreement(others, leave_out) returns other {
       one.tree.shows(statement) == other.tree.shows(statement)
     }
   }
-
-  order_has_no_say_without([], opinions, reordered, statement)
 }
 
-// The same holds when some items are left out.
+// Reordering the opinions never changes which statements the tree satisfies. Those decide its
+// groups, and what each opinion loses.
 pub proof fn order_has_no_say_without(
   leave_out: [Str],
   opinions: [Opinion],
@@ -260,72 +148,17 @@ pub proof fn order_has_no_say_without(
   statement: Statement,
 ) {
   require is_permutation(opinions, reordered)
-  claim if build_by_agreement(opinions, leave_out) returns one {
-    if build_by_agreement(reordered, leave_out) returns other {
-      one.tree.shows(statement) == other.tree.shows(statement)
-    }
-  }
+  claim agree_on(statement, opinions, reordered, leave_out)
 
   ballots_ignore_order(opinions, reordered, set_of(leave_out))
 }
 
-// It claims of the remaining opinions what its callers claim of the ones that they were given.
-fn checked_compromise(
-  take selection: Selection,
-  problem: Problem,
-  opinions: [Opinion],
-  peers: Peers,
-) -> Compromise {
-  claim every at, opinion in opinions {
-    every statement: Statement {
-      if opinion.makes(statement) and not result.tree.shows(statement) {
-        is_forced_out(statement, result.tree, opinions, at, peers)
-      }
-    }
-  }
+// The same with nothing left out. Other programs' proofs may cite either.
+pub proof fn order_has_no_say(opinions: [Opinion], reordered: [Opinion], statement: Statement) {
+  require is_permutation(opinions, reordered)
+  claim agree_on(statement, opinions, reordered, [])
 
-  claim every opinion in opinions {
-    every tree: Tree {
-      if every other in opinions { other.trust < opinion.trust or other.holds_in(tree) } {
-        opinion.holds_in(result.tree)
-      }
-    }
-  }
-
-  claim if result.dropped.list() returns list {
-    every citation: Citation {
-      list.count_of(citation)
-        == Int(citation.is_from(opinions) and not result.tree.shows(citation.statement))
-    }
-  }
-
-  claim if result.dropped.list() returns list {
-    every at in 1..list.size {
-      opinions.get(list[at - 1].opinion) is some(ahead)
-        and opinions.get(list[at].opinion) is some(behind)
-        and ahead.trust >= behind.trust
-        and (ahead.trust > behind.trust or list[at - 1].opinion <= list[at].opinion)
-    }
-  }
-
-  claim every at, opinion in opinions {
-    if result.dropped.count_by_opinion.get(at) == 0 { opinion.holds_in(result.tree) }
-  }
-
-  Selection { ledger, disputed_by_opinion } = take selection
-  division = ledger.division.arranged(problem.mention_order)
-  tree = checked_tree(division, problem.names, opinions)
-  account = ledger.into_account()
-  if not is_fair(account, problem.names, tree, opinions, peers) {
-    panic("the search dropped a statement unfairly")
-  }
-
-  dropped = dropped_of(account.into_dropped(), problem.names, opinions)
-  if not is_exact(dropped, tree, opinions, division.items, disputed_by_opinion) {
-    panic("the search misreported what it dropped")
-  }
-
-  Compromise { tree, dropped }
+  order_has_no_say_without([], opinions, reordered, statement)
 }
 
 // Reports how far the opinions back each group of a tree, and how many of their statements about

@@ -6,7 +6,21 @@ import ./statement { Statement }
 import ./tree { Tree }
 
 // It borrows the given opinions, so that they aren't copied when nothing is left out.
-pub type Reading { given: [Opinion], left_out: Set<Text>, reduced: List<Opinion>? }
+pub type Reading {
+  pub readonly given: [Opinion],
+  pub readonly leave_out: [Str],
+  reduced: List<Opinion>?,
+}
+  claim is_rest_of(@opinions(), @given, @leave_out)
+  claim every at, opinion in @given {
+    every tree: Tree {
+      opinion.holds_without(@leave_out, tree) == @opinions()[at].holds_in(tree)
+    }
+  }
+  claim every citation: Citation {
+    citation.is_from(@opinions())
+      == (citation.is_from(@given) and citation.statement.avoids(@leave_out))
+  }
 
 // Each opinion is as it was, but for the left-out items and the statements about them.
 pub spec fn is_rest_of(remaining: [Opinion], given: [Opinion], leave_out: [Str]) -> Bool {
@@ -23,22 +37,11 @@ pub spec fn is_rest_of(remaining: [Opinion], given: [Opinion], leave_out: [Str])
 }
 
 pub fn Reading.new(given: [Opinion], leave_out: [Str]) -> Reading {
-  claim is_rest_of(result.opinions(), given, leave_out)
-  claim every at, opinion in given {
-    every tree: Tree {
-      opinion.holds_without(leave_out, tree) == result.opinions()[at].holds_in(tree)
-    }
-  }
+  claim identical(result.given, given) and result.leave_out == leave_out
 
-  claim every citation: Citation {
-    citation.is_from(result.opinions())
-      == (citation.is_from(given) and citation.statement.avoids(leave_out))
-  }
-
+  if leave_out.is_empty() { return Reading { given, leave_out, reduced: none } }
   left_out = set_of(leave_out)
-  if leave_out.is_empty() { return Reading { given, left_out, reduced: none } }
-  reduced = given.map(opinion => opinion.without(left_out))
-  Reading { given, left_out, reduced }
+  Reading { given, leave_out, reduced: given.map(opinion => opinion.without(left_out)) }
 }
 
 // Returns what's left of each opinion, at the index that it was given at.
@@ -49,9 +52,10 @@ pub fn Reading.opinions(self) -> [Opinion] {
 // What's left of a skipped answer is only its items. The search mustn't be offered it as a flat
 // tree, which would have a say in the order of the branches, and in what another tree loses.
 pub fn Reading.problem(self) -> Problem {
+  left_out = set_of(@leave_out)
   var draft = Draft.new(), strays = List<Text>()
   for index, rest in @opinions() {
-    if @given[index].is_skipped(@left_out) {
+    if @given[index].is_skipped(left_out) {
       strays.append(rest.items())
     } else {
       draft.add_opinion(rest, u32(index))
