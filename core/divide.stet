@@ -35,21 +35,19 @@ pub fn Group.new(item_count: Size) -> Group {
 // Adds the trees first, and then the answers.
 pub fn Group.of(item_count: Size, constraints: [Constraint]) -> Group {
   var group = Group(item_count)
+  var answers = List<Triple>()
   for constraint in constraints {
-    if constraint is not :triple(_) { group.add(constraint) }
+    if constraint is :triple(answer) { answers.push(answer) } else { group.add(constraint) }
   }
 
-  for constraint in constraints {
-    if constraint is :triple(_) { group.add(constraint) }
-  }
-
+  group.add_triples(answers)
   group
 }
 
 pub fn Group.add(edit self, constraint: Constraint) {
   match constraint {
     :triple(triple) | :small_tree(triple, _) => @triples.push(triple)
-    :outline(outline) => @add_outline(outline)
+    :outline(outline) => if outline.leaves.size >= 3 { @add_outline(outline) }
   }
 }
 
@@ -59,10 +57,16 @@ fn Group.add_outline(edit self, take outline: Outline) {
   @trees.push(Turn { outline, triples_before: @triples.size })
 }
 
-// Returns the triples that were added just before one of the trees, or else after them all.
-fn Group.triples_up_to(self, turn: Size) -> [Triple] {
-  start = if turn == 0 { 0 } else { @trees[turn - 1].triples_before }
-  @triples[start..(@trees.get(turn)?.triples_before else @triples.size)]
+// Visits the triples from one outline's turn to the next, and then that outline. The last of the
+// triples have none after them.
+fn Group.each_turn(self, visit: fn([Triple], read Outline?)) {
+  var done: Size = 0
+  for turn in @trees {
+    visit(@triples[done..turn.triples_before], turn.outline)
+    done = turn.triples_before
+  }
+
+  visit(@triples[done..], none)
 }
 
 // A group, with the statements that tied it together when its parent was divided.
@@ -156,27 +160,27 @@ fn Group.split(take self, edit slots: [u32], with_ties: Bool) -> List<Part> fail
 }
 
 fn Group.each_tie(self, visit: fn(Triple)) {
-  for turn in 0..=@trees.size {
-    for triple in @triples_up_to(turn) { visit(triple) }
-    if @trees.get(turn) is some(tree) { tree.outline.each_tie(visit) }
-  }
+  @each_turn((triples, tree) => {
+    for triple in triples { visit(triple) }
+    if tree is some(outline) { outline.each_tie(visit) }
+  })
 }
 
 // A statement whose odd one lands apart from its pair is now satisfied, so no part gets it.
 fn Group.distribute(take self, part_of: [u32], part_count: Size) -> List<Part> {
-  var parts = List.filled(part_count, Part {}), latest_turn = List.filled(part_count, -1)
+  var parts = List.filled(part_count, Part {}), latest_turn = List.filled(part_count, -1), turn = 0
   for item in @items { parts[part_of[item]].group.items.push(item) }
-  for turn in 0..=@trees.size {
-    for triple in @triples_up_to(turn) {
+  @each_turn((triples, tree) => {
+    for triple in triples {
       part = part_of[triple.first]
       if part_of[triple.odd] == part { parts[part].group.triples.push(triple) }
     }
 
-    tree = @trees.get(turn) else break
-    outline = tree.outline
-    if outline.leaves.size < 3 { continue }
+    outline = tree else return
+    if outline.leaves.size < 3 { return }
 
     // The branches that land in the same part stay one tree.
+    turn += 1
     bounds = outline.branch_bounds()
     for branch in 1..bounds.size {
       leaves = outline.leaves[bounds[branch - 1]..bounds[branch]]
@@ -190,7 +194,7 @@ fn Group.distribute(take self, part_of: [u32], part_count: Size) -> List<Part> {
 
       latest_turn[part] = turn
     }
-  }
+  })
 
   parts
 }

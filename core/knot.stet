@@ -93,16 +93,16 @@ pub fn Knot.tightened(self) -> Knot {
 // The steps from `start` on, and the arrivals of some of the items that their ties name.
 data Run { start: Size, earliest: Arrival, second_earliest: Arrival, latest: Arrival }
 
-fn Run.new(start: Size, named: [Arrival]) -> Run {
-  var rising = named.sorted()
-  rising.dedup()
-  Run { start, earliest: rising[0], second_earliest: rising[1], latest: rising[rising.size - 1] }
+fn Run.new(start: Size, take named: List<Arrival>) -> Run {
+  named.sort()
+  named.dedup()
+  Run { start, earliest: named[0], second_earliest: named[1], latest: named[named.size - 1] }
 }
 
 // Its steps then tie all of their own items to that one, which can be a seed for them.
 fn Run.names_one_older_item(self) -> Bool { @second_earliest >= @start }
 
 fn Run.joined(self, next: Run) -> Run {
-  named = [@earliest, @second_earliest, @latest, next.earliest, next.second_earliest, next.latest]
-  Run(@start, named)
+  latest = max(@latest, next.latest)
+  Run(@start, [@earliest, @second_earliest, next.earliest, next.second_earliest, latest])
 }

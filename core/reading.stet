@@ -55,7 +55,7 @@ pub fn Reading.problem(self) -> Problem {
   left_out = set_of(@leave_out)
   var draft = Draft.new(), strays = List<Text>()
   for index, rest in @opinions() {
-    if @given[index].is_skipped(left_out) {
+    if not left_out.is_empty() and @given[index].is_skipped(left_out) {
       strays.append(rest.items())
     } else {
       draft.add_opinion(rest, u32(index))
