@@ -17,6 +17,7 @@ type Workload =
   | survey      // Forty people for each item. Each sorts ten of them, and misplaces one in ten.
   | answers     // Fifty answers for each item, of which five in all are random.
   | noisy       // The same, but a fifth of them are random.
+  | noisy_deep  // The same as noisy, but the hidden tree is a chain.
   | study       // Fifty people's piles, each with 15% of the items put in any pile.
   | poll        // A hundred answers for each item, of which a tenth are random.
 
@@ -53,6 +54,7 @@ fn Workload.opinions(self, size: Size) -> List<Opinion> {
     :survey => List.filled_by(40 * size, _ => Opinion.tree(sorted_hand(size, edit rng)))
     :answers => answers(size, 50, 10 * size, edit rng)
     :noisy => answers(size, 50, 5, edit rng)
+    :noisy_deep => noisy_answers(chain(numbered(size)), 50 * size, 5, edit rng)
     :study => List.filled_by(50, _ => Opinion.tree(piles_of_ten(size, 15, edit rng)))
     :poll => answers(size, 100, 10, edit rng)
   }
