@@ -1,8 +1,23 @@
 # closeness
-A Stet package that builds one hierarchy from several people's partial trees, and from their answers to "which of these three is the odd one out?". The trees only need to share some items.
+This Stet package builds one hierarchy from what several people say about the same collection. Each person may have organized some of the items into a tree, as in a card sort, or answered "which of these three is the odd one out?". The trees only need to share some items. You get a tree that honors them all, or you find out where they conflict.
 
-Add it to your project with `stet add DIR trees/closeness`, where DIR is this folder.
+Add it to your project with `stet add DIR trees/closeness`, where DIR is this folder. Each example below is a whole program, and its comments show what it prints.
 
+## Opinions and statements
+An **opinion** is one partial tree or one answer. It may have an author, and a number for its **trust**, which is 0 unless you give one.
+
+A **statement** says that two items are closer to each other than to a third, which is the odd one. A tree **satisfies** it if some group has the two without the third, and otherwise **breaks** it. An answer makes one statement, and a partial tree makes all those that it satisfies. So `((cat, dog), eel, cod)` makes two: cat and dog are closer to each other than to eel, and than to cod. A **flat tree** such as `(x, y, z)` makes none, so you can use one to include items that nobody has placed.
+
+## Which way to build
+| If | Call | When opinions conflict |
+|-|-|-|
+| The opinions should all agree, and you want to know if they don't. | `build` | It fails, and cites the statements of one conflict. |
+| You can rank the opinions, as with an expert's corrections to a draft. | `build_dropping_conflicts` | It drops statements. A higher trust wins, and then the earlier opinion, however many others disagree. |
+| Many people are equally trusted, and everyone slips. | `build_by_agreement` | It drops statements. A higher trust wins, and then numbers decide. |
+
+Without conflicts, all three give the same tree. In neither way of dropping can any number of less trusted opinions outweigh a more trusted one.
+
+## A first tree
 ```stet
 import trees/closeness { Opinion, Tree }
 
@@ -30,7 +45,9 @@ fn main() {
 demo/main.stet also walks the tree that it gets.
 
 ## A study, from start to end
-When most people are equally trusted and everyone slips, let agreement decide. Then see how much support each group and item has, and trim away the groups that have too little.
+Build by agreement, then see how much support each group and item has, and trim away the groups that have too little.
+
+Support is counted on a group's own statements. Those have their pair in two different children of the group, and their odd one outside it but inside its parent. An opinion casts one **vote** on each of them whose three items it mentions, even if it's a flat tree. A group's **backing** is the number of those votes where the opinion makes that statement too.
 
 ```stet
 import trees/closeness { Opinion, Tree }
@@ -69,19 +86,26 @@ fn main() {
 }
 ```
 
-Ann is outvoted about the whale, though she came first. Nobody contradicts her group of cat and dog, so the tree has it. But only she backs it, so trimming removes it.
-
-**Agreement's tree needn't be the best of all trees.** Trust comes first, and within a trust a statement counts once for each opinion that makes it. No move of one item, into a group or beside a branch, would keep more statements of the lowest trust without costing a more trusted opinion one. A quite different tree might keep more. The order of the opinions has no say in the groups or in what's lost, and ties go by the items' names.
-
-**A crowd that agrees can't lose much.** Among the opinions of one trust, take those that are given at least n times, for any n. If they can all hold together with what more trusted opinions keep, that trust loses no more statements than its remaining opinions make in all, counting each copy. Opinions that make the same statements are copies, whoever gave them. Beyond this, a majority can still lose, as when its opinions are all slightly different.
+Ann is outvoted about the whale, though she came first. Nobody contradicts her group of cat and dog, so the tree has it. But only she backs it, so trimming at 50% removes it.
 
 ## Leaving items out
-Support showed that people disagree most about the whale. To build again without it, pass `leave_out` to any of the three ways to build:
+Support showed that people disagree most about the whale. To build again without it, pass `leave_out` to any of the three ways to build.
 
 ```stet
-clear = closeness.build_by_agreement(opinions, leave_out: ["whale"])
-Console.print("{clear.tree} drops {clear.dropped.count_by_opinion}")
-// ((cat, dog), (cod, eel)) drops [0, 0, 0]
+import trees/closeness { Opinion, Tree }
+
+fn main() {
+  sorts = [
+    ("Ann", "((cat, dog), (whale, cod, eel))"),
+    ("Bo", "((cat, dog, whale), (cod, eel))"),
+    ("Cy", "((cat, dog, whale), (cod, eel))"),
+  ]
+  opinions = sorts.map(((author, piles)) => Opinion.tree(Tree.parse(piles), author))
+
+  clear = closeness.build_by_agreement(opinions, leave_out: ["whale"])
+  Console.print("{clear.tree} drops {clear.dropped.count_by_opinion}")
+  // ((cat, dog), (cod, eel)) drops [0, 0, 0]
+}
 ```
 
 - A partial tree is read without those items. A group that's left with one member is just that member, and one that's left with none goes.
@@ -91,28 +115,36 @@ Console.print("{clear.tree} drops {clear.dropped.count_by_opinion}")
 
 `support` and `trim` need no list, since they ignore items that the tree lacks.
 
+## Limits and costs
+A study of a few hundred items usually takes seconds. `build` can take a million items. Both ways of dropping can take minutes, or gigabytes, once a thousand items are widely disputed, or when the disputes are about a very large or deep tree. [Speed in detail](#speed-in-detail) has the numbers.
+
+**Agreement's tree needn't be the best of all trees.** Within a trust, a statement counts once for each opinion that makes it. No move of one item, into a group or beside a branch, would keep more statements of the lowest trust without costing a more trusted opinion one. A quite different tree might keep more. The order of the opinions has no say in the groups or in what's lost, and ties go by the items' names.
+
+**A crowd that agrees can't lose much.** Among the opinions of one trust, take those that are given at least n times, for any n. If they can all hold together with what more trusted opinions keep, that trust loses no more statements than its remaining opinions make in all, counting each copy. Opinions that make the same statements are copies, whoever gave them. Beyond this, a majority can still lose, as when its opinions are all slightly different.
+
+**A failure cites one conflict.** It needs every statement that it cites, but there may be other conflicts, and smaller ones.
+
 ## Calls
-A *statement* says that two items are closer to each other than to a third. A tree *satisfies* it if some group has the two without the third. An answer makes one statement, and a partial tree makes all those that it satisfies.
-
-A group's *own* statements have their pair in two different children of it, and their odd one outside it but inside its parent. An opinion casts a *vote* on each whose three items it mentions, and the vote *backs* the group if the opinion makes that statement.
-
 | Call | What it does |
 |-|-|
-| `build(opinions, leave_out = [])` | Returns a tree that satisfies every statement, or fails with a `Tangle`. That's one conflict, which needs every statement that it cites, though it needn't be the smallest. It has the stuck `items`, and `citations` that each give a `statement`, its `author` and the index of its `opinion`. |
-| `build_dropping_conflicts(opinions, leave_out = [])` | Returns a `tree`, and what was `dropped` to get it. A higher trust wins, and then the earlier opinion. |
-| `build_by_agreement(opinions, leave_out = [])` | Returns the same two things. A higher trust wins, and then numbers decide. |
-| `support(tree, opinions)` | Returns `groups`, each with its `items`, `backing` and `votes`, with parents first and without the root. Also returns `items`, each with how many `statements` name that `item`, and how many of them are `broken`. It ignores trust, and statements about items that the tree lacks. The names are borrowed from the tree. |
-| `trim(tree, opinions, percent)` | Returns the tree with only its root, and the groups whose backing is more than that share of their votes. Each is judged once, on the tree as given. Fails with `InvalidPercentage` outside 0 to 100. |
-| `dropped.count()`, `.get(i)`, `.list()`, `.count_by_opinion` | Read the dropped statements. Large trees can lose millions, so count them before you list them. |
-| `Opinion.tree(tree)`, `Opinion.answer(a, b, odd: c)` | Make an opinion, with an optional `author` and `trust` (0 by default). To include items that nobody has placed, add a flat tree such as `(x, y, z)`. |
-| `Tree.parse(text)`, `"{tree}"` | Read and write a tree. Put a name in single quotes if it has any of `( ) , ; : [ ] '` or a line break, begins with a double quote, has a space or a no-break space at either end or is empty, with `''` for a quote. |
-| `Tree.leaf(item)`, `Tree.group(trees)` | Make a tree in code. |
-| `tree.items`, `.has(item)`, `.root()` | Read a tree. The root is a `Branch`, which has `items()` and `children()`. |
-| `tree.satisfies(Statement(a, b, odd))`, `.honors(partial)`, `.statements()` | Ask what a tree says. |
+| `build(opinions, leave_out = [])` | It returns a tree that satisfies every statement, or fails with a `Tangle`. That has the stuck `items`, and `citations` that each give a `statement`, its `author` and the index of its `opinion`. |
+| `build_dropping_conflicts(opinions, leave_out = [])`, `build_by_agreement(opinions, leave_out = [])` | Each returns a `tree`, and what was `dropped` to get it. |
+| `dropped.count()`, `.get(i)`, `.list()`, `.count_by_opinion` | These read the dropped statements. Large trees can lose millions, so count them before you list them. |
+| `support(tree, opinions)` | It returns `groups`, each with its `items`, `backing` and `votes`, with parents first and without the root. It also returns `items`, each with how many `statements` name that `item`, and how many of them are `broken`. It ignores trust, and statements about items that the tree lacks. The names are borrowed from the tree. |
+| `trim(tree, opinions, percent)` | It returns the tree with only its root, and the groups whose backing is more than that share of their votes. Each is judged once, on the tree as given. It fails with `InvalidPercentage` outside 0 to 100. |
+| `Opinion.tree(tree)`, `Opinion.answer(a, b, odd: c)` | These make an opinion, with an optional `author` and `trust`. |
+| `Tree.parse(text)`, `"{tree}"` | These read and write a tree as text. |
+| `Tree.leaf(item)`, `Tree.group(trees)` | These make a tree in code. |
+| `tree.items`, `.has(item)`, `.root()` | These read a tree. The root is a `Branch`, which has `items()` and `children()`. |
+| `tree.satisfies(Statement(a, b, odd))`, `.honors(partial)`, `.statements()` | These ask what a tree says. |
 
-**Pasted text.** `Tree.parse` ignores a no-break space (U+00A0) wherever it ignores a space, and refuses a bare name that begins with a double quote. That goes for text that an earlier version wrote too, so put such a name in single quotes. Any other name is read just as it stands, so `12" ruler` keeps its quote, and a no-break space within a name stays there. Curly quotes, other wide spaces and invisible characters are part of a name too, and make it a different item.
+In a tree's text, put a name in single quotes if it has any of `( ) , ; : [ ] '` or a line break, begins with a double quote, has a space or a no-break space at either end, or is empty. Write `''` for a quote within it.
+
+Take care with pasted text. `Tree.parse` ignores a no-break space (U+00A0) wherever it ignores a space, and refuses a bare name that begins with a double quote. Any other name is read just as it stands, so `12" ruler` keeps its quote, and a no-break space within a name stays there. Curly quotes, other wide spaces and invisible characters are part of a name too, and make it a different item.
 
 ## What's proved
+In short, every call checks that its result has the right items, that it only fails or drops a statement when it must, and that it reports all that it drops. Those checks are proved to be enough. It's only tested that a call returns, that numbers decide in agreement, and that support is counted correctly.
+
 The search for a tree isn't proved. Instead its answer is **checked on every call,** along with its reason for each statement that it drops. So is each group that's left after trimming, or after taking items out of a partial tree. A failed check is a panic. It's proved that whatever passes those checks keeps these rules:
 - The tree from `build` satisfies every statement of every opinion.
 - The tree from each of the three ways to build has each item that was mentioned exactly once, and no others.
@@ -136,12 +168,12 @@ These are proved of every tree, so those rules are about the tree that you see:
 
 ## What's only tested
 The proofs are about calls that return, so it's only tested that the search finishes and passes its checks, and that reading its result doesn't panic. Those tests also judge the results of `build` and `build_dropping_conflicts` again:
-- On six items, against a search of all trees. That also tests that `build` makes no group that it could leave out.
-- With mixed trusts, against a plain model, on card sorts of 60 to 300 items, overlapping trees of 50 to 200, and 500 answers. The whole dropped list is compared, and the trust rule is tried on up to five of each opinion's losses.
+- On six items, they're compared with a search of all trees. That also tests that `build` makes no group that it could leave out.
+- With mixed trusts, they're compared with a plain model, on card sorts of 60 to 300 items, overlapping trees of 50 to 200, and 500 answers. The whole dropped list is compared, and the trust rule is tried on up to five of each opinion's losses.
 
 It's only tested that a failure cites no bystander. Each cited statement is taken out in turn, on up to 42 items, and some tree has to satisfy the others.
 
-When a partial tree could lose either of two statements, the claims permit both. It's only tested that less trusted opinions have no say in that choice. The order of a result's branches is only tested too.
+When a partial tree could lose either of two statements, the claims permit both. It's only tested that less trusted opinions have no say in that choice. The order of a result's branches is only tested too. So that such choices don't drift, tests/kept_results.tests pins the exact results of 500 mixed studies.
 
 Of agreement, these are only tested:
 - Numbers decide among equally trusted opinions, in that no move of one item helps. Every move is tried on up to ten items. The proofs say nothing about majorities.
@@ -159,13 +191,16 @@ Examples and generated trees test that:
 - A name is quoted just when it has to be, and the spaces and no-break spaces around it never change it.
 - `statements` lists none twice.
 
-## Speed
+## Speed in detail
+The times in both tables are from bench/main.stet, on one core of a machine whose speed varies by half, and include the checks. To repeat one, run `stet build bench/main.stet -o tmp/bench` and then, say, `tmp/bench noisy 1000`. Add `agreement` as the last argument for the second table.
+
+**The times for answers are for a shallow hidden tree,** which is the tree that the true answers come from. A deep one is far slower. Agreement on 50,000 answers about 1,000 items took 40 s when that tree was deep, against 3 s. With the deepest possible tree (`noisy_deep`) it takes about 80 s, and `build_dropping_conflicts` takes 11 s.
+
+### Building, and dropping conflicts
 `build` takes time in proportion to the size of the opinions times the depth of the result. `build_dropping_conflicts` repeats that search for some conflicts, and can cost far more:
 - It's slow when over a thousand items are widely disputed.
 - Every partial tree of more than three items that has a conflict takes several searches, so twice as many such trees take about four times as long, however few the items are.
 - Each disputed item of a tree is weighed against every two others. That takes time, and often memory, in proportion to the square of the tree's size. One answer against a tree of 10,000 items can take 2 GB, and over 500 MB even if it costs the tree just one statement.
-
-These times are from bench/main.stet, on one core of a machine whose speed varies by half, and include the checks.
 
 | Opinions | Items | `build` | Dropping conflicts |
 |-|-:|-:|-:|
@@ -181,11 +216,12 @@ These times are from bench/main.stet, on one core of a machine whose speed varie
 | 20 people's piles, with 5% misplaced | 1,000 | 1 ms | 139 s |
 | 2,000 people's piles of ten items in all, with 10% misplaced | 50 | 3 ms | 9.4 s |
 
-Some other deep trees take about five times as long to correct. test/correction_speed.stet limits that for seven forms of tree.
+Some other deep trees take about five times as long to correct. test/correction_speed.stet limits that for seven forms of tree, and test/long_conflict_speed.stet limits the time for a conflict that needs 200,000 answers.
 
 A tree of three items costs up to about three times what its answer does. The exception is when thousands of them bring in new items in between disputed ones, and a larger tree ranks below them: 20,000 can then take over ten seconds. test/small_tree_speed.stet limits the usual cases.
 
-Agreement weighs moves in rounds, typically five to twenty. For a partial tree, a round takes time in proportion to the square of its size times the depth of the result, so a disputed tree that's very deep takes cubic time. Without conflicts there are no rounds, and three copies of a tree of 1,000,000 items take 9 s. Support and trimming take time in proportion to the square of each opinion's size, unless it's a flat tree. These times are from the same program, with `agreement` as its last argument.
+### Agreement, support and trimming
+Agreement weighs moves in rounds, typically five to twenty. For a partial tree, a round takes time in proportion to the square of its size times the depth of the result, so a disputed tree that's very deep takes cubic time. Without conflicts there are no rounds, and three copies of a tree of 1,000,000 items take 9 s. Support and trimming take time in proportion to the square of each opinion's size, unless it's a flat tree.
 
 | Opinions | Items | Agreement | Support | Trimming |
 |-|-:|-:|-:|-:|
@@ -204,6 +240,7 @@ Agreement weighs moves in rounds, typically five to twenty. For a partial tree, 
 
 The two unrelated trees, and the contradicted tree of 10,000, each take nearly 2 GB. Each trust has its own rounds, so those 2,000 people take 18 s if no two are equally trusted.
 
-A flat tree of 100,000 unplaced items adds under a second to agreement, support and trimming. In `build_dropping_conflicts` it slows each search that comes after it, so it adds 7 s to 20,000 noisy answers about 200 items. Give it the lowest trust to avoid that.
+### Unplaced and left-out items
+A flat tree of 100,000 unplaced items adds under a second to agreement, support and trimming, and test/flat_tree_speed.stet limits that. In `build_dropping_conflicts` it slows each search that comes after it, so it adds 7 s to 20,000 noisy answers about 200 items. Give it the lowest trust to avoid that.
 
 Leaving items out makes a smaller copy of each opinion first. That adds about 0.2 s for 250,000 answers. With no list, nothing is copied for it.
