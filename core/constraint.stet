@@ -188,7 +188,11 @@ pub fn Outline.each_tie(self, visit: fn(Triple)) {
   for branch in 1..bounds.size {
     start = bounds[branch - 1]
     outsider = if start == 0 { bounds[1] } else { 0 }
-    for at in start + 1..bounds[branch] { visit(@triple(start, at, outsider)) }
+    if bounds[branch] - start < 2 { continue }
+    (first, odd) = (@leaves[start].item, @leaves[outsider].item)
+    for leaf in @leaves[start + 1..bounds[branch]] {
+      visit(Triple { first, second: leaf.item, odd, opinion: @opinion })
+    }
   }
 }
 
