@@ -75,7 +75,7 @@ fn Ballot.of_answer(answer: Statement, trust: Int) -> Ballot {
 fn Ballot.of_tree(tree: Tree, trust: Int) -> Ballot {
   leaves = List.filled_by(tree.items.size, at => Item(at))
   match Constraint.of_tree(Outline.of(tree.shape, leaves, opinion: 0)) {
-    :triple(only) | :small_tree(only, _) => Ballot.of_answer(only.statement(tree.items), trust)
+    :triple(only) | :small_tree(only) => Ballot.of_answer(only.statement(tree.items), trust)
     :outline(written) => {
       sorted = arranged_outline(written, leaves.sorted_by(at => tree.items[at][..])).leaves
       Ballot {

@@ -23,38 +23,27 @@ pub type Constraint =
   | triple(Triple)
   // A tree of three items that isn't flat, as the one statement that it makes. That's many times
   // quicker to copy and to search with than its outline.
-  | small_tree(Triple, WrittenFirst)
+  | small_tree(Triple)
   // Any other tree.
   | outline(Outline)
-
-// This has a say in how items are numbered, and in the order of a result's branches.
-pub type WrittenFirst = pair | odd
 
 pub fn Constraint.of_tree(take outline: Outline) -> Constraint {
   if outline.leaves.size != 3 or outline.is_flat() { return :outline(outline) }
   if outline.leaves[1].height < outline.leaves[2].height {
-    :small_tree(outline.triple(0, 1, 2), :pair)
+    :small_tree(outline.triple(0, 1, 2))
   } else {
-    :small_tree(outline.triple(1, 2, 0), :odd)
+    :small_tree(outline.triple(1, 2, 0))
   }
 }
 
 // Makes a small tree into the answer that says the same, for where the difference has no say.
 pub fn Constraint.treat_as_answer(edit self) {
-  if self is :small_tree(triple, _) { self = :triple(triple) }
+  if self is :small_tree(triple) { self = :triple(triple) }
 }
 
-// Visits the items in the order that they were written.
 pub fn Constraint.each_item(self, visit: fn(Item)) {
   match self {
-    :triple(triple) | :small_tree(triple, :pair) => for item in [
-      triple.first,
-      triple.second,
-      triple.odd,
-    ] {
-      visit(item)
-    }
-    :small_tree(triple, :odd) => for item in [triple.odd, triple.first, triple.second] {
+    :triple(triple) | :small_tree(triple) => for item in [triple.first, triple.second, triple.odd] {
       visit(item)
     }
     :outline(outline) => for leaf in outline.leaves { visit(leaf.item) }
@@ -64,7 +53,7 @@ pub fn Constraint.each_item(self, visit: fn(Item)) {
 // Gives each item the number that's listed for it.
 pub fn Constraint.renumber(edit self, numbers: [Item]) {
   match edit self {
-    :triple(triple) | :small_tree(triple, _) => {
+    :triple(triple) | :small_tree(triple) => {
       triple.first = numbers[triple.first]
       triple.second = numbers[triple.second]
       triple.odd = numbers[triple.odd]
@@ -82,7 +71,7 @@ pub fn Constraint.item_count(self) -> Size {
 
 pub fn Constraint.opinion(self) -> Size {
   match self {
-    :triple(triple) | :small_tree(triple, _) => triple.opinion
+    :triple(triple) | :small_tree(triple) => triple.opinion
     :outline(outline) => outline.opinion
   }
 }
@@ -91,7 +80,7 @@ pub fn Constraint.opinion(self) -> Size {
 pub fn Constraint.as_outline(self) -> Outline {
   match self {
     :outline(outline) => outline
-    :triple(triple) | :small_tree(triple, _) => Outline {
+    :triple(triple) | :small_tree(triple) => Outline {
       leaves: [
         Leaf { item: triple.first, height: 0 },
         Leaf { item: triple.second, height: 1 },

@@ -46,7 +46,7 @@ pub fn Group.of(item_count: Size, constraints: [Constraint]) -> Group {
 
 pub fn Group.add(edit self, constraint: Constraint) {
   match constraint {
-    :triple(triple) | :small_tree(triple, _) => @triples.push(triple)
+    :triple(triple) | :small_tree(triple) => @triples.push(triple)
     :outline(outline) => if outline.leaves.size >= 3 { @add_outline(outline) }
   }
 }

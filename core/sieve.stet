@@ -118,7 +118,7 @@ fn Sieve.keep_satisfied(edit self, guide: Guide, constraints: [Constraint]) {
   var satisfied = List<Constraint>()
   for constraint in constraints {
     match constraint {
-      :triple(triple) | :small_tree(triple, _) => if guide.satisfies(triple) {
+      :triple(triple) | :small_tree(triple) => if guide.satisfies(triple) {
         satisfied.push(constraint)
       }
       :outline(outline) => {
@@ -135,7 +135,7 @@ fn Sieve.keep_satisfied(edit self, guide: Guide, constraints: [Constraint]) {
 fn Sieve.offer_broken(edit self, guide: Guide, constraints: [Constraint]) {
   for constraint in constraints {
     match constraint {
-      :triple(triple) | :small_tree(triple, _) => if not guide.satisfies(triple) {
+      :triple(triple) | :small_tree(triple) => if not guide.satisfies(triple) {
         @offer_all([constraint], 1)
       }
       :outline(outline) => @offer_in_pieces(outline, triple => guide.satisfies(triple))
@@ -183,7 +183,7 @@ fn Refusal.suspects(self) -> List<Triple> {
 // Gives up what has to go of a constraint that was refused by itself.
 fn Sieve.give_way(edit self, constraint: Constraint, refusal: Refusal) {
   match constraint {
-    :triple(triple) | :small_tree(triple, _) => match refusal {
+    :triple(triple) | :small_tree(triple) => match refusal {
       :impossible(_, reason) => @ledger.give_up(triple, reason)
       :stuck(stuck) => {
         @ledger.learn(stuck, triple)
@@ -246,7 +246,7 @@ fn Sieve.try_to_keep(edit self, batch: [Constraint]) -> Refusal? {
         added.trees.push(constraint)
         needs_search = true
       }
-      :small_tree(triple, _) => {
+      :small_tree(triple) => {
         added.trees.push(constraint)
         match @verdict(triple) {
           :implied | :fits => {}
